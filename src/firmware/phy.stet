@@ -1,0 +1,89 @@
+// The invented controller's physical layer (PHY), which is all that firmware can see of a board.
+//
+// Each lane's strobe and each data wire has a delay line. A wire is sampled when its strobe
+// arrives, so delaying the strobe samples later in the bit, and delaying the wire samples earlier.
+// The difference between the two is the wire's phase. The sample is then compared with a threshold
+// voltage that all wires share. The phases and thresholds at which a wire passes are its eye.
+import ./wires { Wire, WireSet, lane_of, max_lanes, max_wires }
+
+// Delays are counted in taps.
+pub const tap_ps = 5
+pub const max_strobe_delay = 255
+pub const max_wire_delay = 31
+
+// The threshold is counted in steps above the lowest.
+pub const threshold_step_mv = 10
+pub const lowest_threshold_mv = 200
+pub const max_threshold = 63
+
+// Data passes through this much more fixed delay in the receiver than its strobe does.
+pub const receiver_delay_ps = 300
+
+pub type StrobeDelay = Int where 0 <= it <= max_strobe_delay
+pub type WireDelay = Int where 0 <= it <= max_wire_delay
+pub type Threshold = Int where 0 <= it <= max_threshold
+pub type Phase = Int where -max_wire_delay <= it <= max_strobe_delay
+
+// The rate is in megatransfers a second, and the slowest comes first.
+pub table Speed | rate: u16 | bit_time_ps: u16 {
+  mt1600        | 1600      | 625
+  mt2400        | 2400      | 417
+  mt3200        | 3200      | 313
+  mt4000        | 4000      | 250
+  mt4800        | 4800      | 208
+  mt5600        | 5600      | 179
+  mt6400        | 6400      | 156
+}
+
+// The defaults are the values after a reset.
+pub data Registers {
+  speed: Speed = :mt1600,
+  threshold: Threshold = 32,
+  strobe_delays: [StrobeDelay; max_lanes] = [128; max_lanes],
+  wire_delays: [WireDelay; max_wires] = [0; max_wires],
+}
+
+pub fn Registers.phase(self, wire: Wire) -> Phase {
+  @strobe_delays[lane_of(wire)] - @wire_delays[wire]
+}
+
+pub fn millivolts(threshold: Threshold) -> Int {
+  lowest_threshold_mv + threshold * threshold_step_mv
+}
+
+// The steady patterns don't depend on timing. The stress pattern has the worst case of every edge.
+pub type Pattern = zeros | ones | stress
+
+pub port Phy {
+  // Latches all the registers at once.
+  load(registers: Registers)
+
+  // Sends a pattern on every wire, and returns the wires on which any bit came back wrong.
+  run(pattern: Pattern) -> WireSet
+}
+
+// Runs one pattern test with these registers, and returns the wires that failed it.
+pub fn probe(registers: Registers, pattern: Pattern) -> WireSet {
+  // There's one test, of the pattern and the registers that were asked for, and this is its answer.
+  claim Phy.run.calls.size == 1
+  claim before Phy.run(sent) {
+    sent == pattern and last Phy.load(loaded) returned _ and loaded == registers
+  }
+
+  claim last Phy.run returned failed and failed == result
+
+  Phy.load(registers)
+  Phy.run(pattern)
+}
+
+test "a wire's phase is its strobe's delay less its own" {
+  var registers = Registers {}
+  registers.strobe_delays[1] = 10
+  registers.wire_delays[9] = 31
+  expect registers.phase(7) == 128 and registers.phase(8) == 10 and registers.phase(9) == -21
+}
+
+test "a bit time matches its rate" {
+  speed = each(Speed.all)
+  expect Int(speed.bit_time_ps) == (1_000_000 + Int(speed.rate) / 2) / speed.rate
+}

@@ -1,0 +1,40 @@
+// The wires of the bus. Data wires come in lanes of eight, and each lane shares one strobe.
+
+pub const max_lanes = 8
+pub const wires_per_lane = 8
+pub const max_wires = max_lanes * wires_per_lane
+
+pub type Lane = Int where 0 <= it < max_lanes
+pub type Wire = Int where 0 <= it < max_wires
+pub type LaneCount = Int where 1 <= it <= max_lanes
+
+// Bit n stands for wire n, so each lane has one byte.
+pub type WireSet = u64
+
+pub fn lane_of(wire: Wire) -> Lane { wire / wires_per_lane }
+
+pub fn first_wire(lane: Lane) -> Wire { lane * wires_per_lane }
+
+pub fn only(wire: Wire) -> WireSet { u64(1) << wire }
+
+pub fn has(set: WireSet, wire: Wire) -> Bool { (set >> wire) & 1 == 1 }
+
+pub fn whole_lane(lane: Lane) -> WireSet { u64(0xff) << first_wire(lane) }
+
+// Returns all the data wires of a board that has this many lanes.
+pub fn whole_bus(lanes: LaneCount) -> WireSet {
+  claim every wire in 0..64 { has(result, wire) == (wire < 8 * lanes) }
+
+  u64.max_value() >> (max_wires - lanes * wires_per_lane)
+}
+
+test whole_bus {
+  1 => 0xff
+  3 => 0xff_ffff
+  8 => u64.max_value()
+}
+
+test "a wire is in its own lane, and in no other" (wire: Wire, lane: Lane) {
+  expect has(whole_lane(lane), wire) == (lane == lane_of(wire))
+  expect only(wire).count_ones() == 1 and has(only(wire), wire)
+}
