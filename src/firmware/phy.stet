@@ -22,7 +22,11 @@ pub const receiver_delay_ps = 300
 pub type StrobeDelay = Int where 0 <= it <= max_strobe_delay
 pub type WireDelay = Int where 0 <= it <= max_wire_delay
 pub type Threshold = Int where 0 <= it <= max_threshold
-pub type Phase = Int where -max_wire_delay <= it <= max_strobe_delay
+
+pub const min_phase = -max_wire_delay
+pub const max_phase = max_strobe_delay
+
+pub type Phase = Int where min_phase <= it <= max_phase
 
 // The rate is in megatransfers a second, and the slowest comes first.
 pub table Speed | rate: u16 | bit_time_ps: u16 {
@@ -35,6 +39,9 @@ pub table Speed | rate: u16 | bit_time_ps: u16 {
   mt6400        | 6400      | 156
 }
 
+// The length of one bit, rounded up. No eye is wider.
+pub fn Speed.bit_taps(self) -> u16 { @bit_time_ps.ceil_div(tap_ps) }
+
 // The defaults are the values after a reset.
 pub data Registers {
   speed: Speed = :mt1600,
@@ -45,6 +52,11 @@ pub data Registers {
 
 pub fn Registers.phase(self, wire: Wire) -> Phase {
   @strobe_delays[lane_of(wire)] - @wire_delays[wire]
+}
+
+// Brings a wire as near to this phase as its own delay line can, and leaves its strobe alone.
+pub fn Registers.aim(edit self, wire: Wire, phase: Phase) {
+  @wire_delays[wire] = (@strobe_delays[lane_of(wire)] - phase).clamp(0, max_wire_delay)
 }
 
 pub fn millivolts(threshold: Threshold) -> Int {

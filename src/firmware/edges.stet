@@ -1,0 +1,164 @@
+// Finds the edges of passing regions by bisection, starting from points that are known to pass.
+//
+// One pattern tests every wire, so all the wires' searches run at once, and each takes what it can
+// learn from every test. A bus of 64 wires then needs hardly more tests than one wire does.
+import arrays
+import ./phy {
+  Phase, Registers, StrobeDelay, Threshold, max_phase, max_strobe_delay, max_threshold,
+  max_wire_delay, min_phase, probe,
+}
+import ./wires {
+  Lane, Wire, WireSet, first_wire, has, lane_of, max_lanes, max_wires, wires_per_lane,
+}
+
+// The phases or the thresholds that pass, including both ends.
+pub data Window { low: Phase, high: Phase }
+
+pub type Windows = [Window; max_wires]
+
+pub fn Window.middle(self) -> Phase { (@low + @high).floor_div(2) }
+
+// Just past the end of a register's range counts as failing.
+type Bound = Int where min_phase - 1 <= it <= max_phase + 1
+
+// An edge lies between these two points, which may be in either order.
+data Bracket { passing: Phase, failing: Bound }
+
+type Brackets = [Bracket; max_wires]
+
+fn Bracket.gap(self) -> Int { (@passing - @failing).abs() }
+
+fn Bracket.is_open(self) -> Bool { @gap() > 1 }
+
+fn Bracket.middle(self) -> Phase {
+  require @is_open()
+
+  (@passing + @failing).floor_div(2)
+}
+
+// A result from outside the bracket is ignored, so noise can't undo what's been found.
+fn Bracket.narrow(edit self, point: Phase, passed: Bool) {
+  if not (min(@passing, @failing) < point < max(@passing, @failing)) { return }
+  if passed { @passing = point } else { @failing = point }
+}
+
+// The wires outside `wires` get brackets that are already closed.
+fn brackets_for(wires: WireSet, bracket: fn(Wire) -> Bracket) -> Brackets {
+  var brackets = [Bracket { passing: 0, failing: 0 }; max_wires]
+  for wire in 0..max_wires {
+    if has(wires, wire) { brackets[wire] = bracket(wire) }
+  }
+
+  brackets
+}
+
+fn windows_between(lows: Brackets, highs: Brackets) -> Windows {
+  arrays.filled_by(wire => Window { low: lows[wire].passing, high: highs[wire].passing })
+}
+
+// Returns the strobe delay from which a lane's wires can best reach the middles of their brackets.
+fn strobe_for(brackets: Brackets, lane: Lane) -> StrobeDelay {
+  var earliest: Phase = max_phase, latest: Phase = min_phase
+  for bracket in brackets[first_wire(lane)..first_wire(lane) + wires_per_lane] {
+    if not bracket.is_open() { continue }
+    earliest = min(earliest, bracket.middle())
+    latest = max(latest, bracket.middle())
+  }
+
+  (earliest + latest + max_wire_delay).floor_div(2).clamp(0, max_strobe_delay)
+}
+
+// Returns the registers for the next test. A lane's wires may want phases too far apart for one
+// strobe, so only `leader` is sure to be tested at the middle of its bracket.
+fn next_test(settings: Registers, brackets: Brackets, leader: Wire) -> Registers {
+  require brackets[leader].is_open()
+  claim result.phase(leader) == brackets[leader].middle()
+
+  var registers = settings
+  for lane in 0..max_lanes { registers.strobe_delays[lane] = strobe_for(brackets, lane) }
+
+  wanted = brackets[leader].middle()
+  edit strobe = registers.strobe_delays[lane_of(leader)]
+  strobe = strobe.clamp(wanted, wanted + max_wire_delay)
+
+  for wire, bracket in brackets {
+    if bracket.is_open() { registers.aim(wire, bracket.middle()) }
+  }
+
+  registers
+}
+
+fn bisect_phases(settings: Registers, take brackets: Brackets) -> Brackets {
+  for leader in 0..max_wires {
+    while brackets[leader].is_open() {
+      registers = next_test(settings, brackets, leader)
+      failed = probe(registers, :stress)
+      for wire in 0..max_wires {
+        brackets[wire].narrow(registers.phase(wire), not has(failed, wire))
+      }
+    }
+  }
+
+  brackets
+}
+
+// Finds each wire's window of phases, at the speed and threshold of `settings`. Each wire has
+// passed there at its phase in `passing`.
+pub fn timing_windows(settings: Registers, wires: WireSet, passing: [Phase; max_wires]) -> Windows {
+  // A point that's more than a bit away from a passing one is known to fail, without a test.
+  too_far = Int(settings.speed.bit_taps()) + 1
+  early = bisect_phases(settings, brackets_for(wires, wire => {
+    Bracket { passing: passing[wire], failing: max(passing[wire] - too_far, min_phase - 1) }
+  }))
+
+  late = bisect_phases(settings, brackets_for(wires, wire => {
+    Bracket { passing: passing[wire], failing: min(early[wire].passing + too_far, max_phase + 1) }
+  }))
+
+  windows_between(early, late)
+}
+
+fn bisect_shared_threshold(settings: Registers, wires: WireSet, failing: Bound) -> Phase {
+  var bracket = Bracket { passing: settings.threshold, failing }
+  while bracket.is_open() {
+    threshold = Threshold(bracket.middle())
+    bracket.narrow(threshold, probe(Registers { ..settings, threshold }, :stress) & wires == 0)
+  }
+
+  bracket.passing
+}
+
+// Finds the thresholds at which all the wires pass together. They've passed with `settings`.
+pub fn shared_voltage_window(settings: Registers, wires: WireSet) -> Window {
+  Window {
+    low: bisect_shared_threshold(settings, wires, -1),
+    high: bisect_shared_threshold(settings, wires, max_threshold + 1),
+  }
+}
+
+fn bisect_thresholds(settings: Registers, wires: WireSet, start: Bracket) -> Brackets {
+  var brackets = brackets_for(wires, _ => start)
+  for leader in 0..max_wires {
+    while brackets[leader].is_open() {
+      threshold = Threshold(brackets[leader].middle())
+      failed = probe(Registers { ..settings, threshold }, :stress)
+      for wire in 0..max_wires { brackets[wire].narrow(threshold, not has(failed, wire)) }
+    }
+  }
+
+  brackets
+}
+
+// Finds each wire's own window of thresholds, at the delays of `settings`. All the wires have
+// passed there at both ends of `passing`.
+pub fn voltage_windows(settings: Registers, wires: WireSet, passing: Window) -> Windows {
+  require 0 <= passing.low <= max_threshold, 0 <= passing.high <= max_threshold
+
+  lows = bisect_thresholds(settings, wires, Bracket { passing: passing.low, failing: -1 })
+  highs = bisect_thresholds(settings, wires, Bracket {
+    passing: passing.high,
+    failing: max_threshold + 1,
+  })
+
+  windows_between(lows, highs)
+}
