@@ -14,6 +14,7 @@ pub const max_wire_delay = 31
 // The threshold is counted in steps above the lowest.
 pub const threshold_step_mv = 10
 pub const lowest_threshold_mv = 200
+pub const middle_threshold = 32
 pub const max_threshold = 63
 
 // Data passes through this much more fixed delay in the receiver than its strobe does.
@@ -42,10 +43,13 @@ pub table Speed | rate: u16 | bit_time_ps: u16 {
 // The length of one bit, rounded up. No eye is wider.
 pub fn Speed.bit_taps(self) -> u16 { @bit_time_ps.ceil_div(tap_ps) }
 
+// The middle of the eye of a wire that's just as long as its strobe.
+pub fn Speed.nominal_phase(self) -> Phase { (receiver_delay_ps + Int(@bit_time_ps) / 2) / tap_ps }
+
 // The defaults are the values after a reset.
 pub data Registers {
   speed: Speed = :mt1600,
-  threshold: Threshold = 32,
+  threshold: Threshold = middle_threshold,
   strobe_delays: [StrobeDelay; max_lanes] = [128; max_lanes],
   wire_delays: [WireDelay; max_wires] = [0; max_wires],
 }
