@@ -1,4 +1,6 @@
 // Boards for the other tests to use.
+import arrays
+import random
 import ./board { Board, LaneLayout }
 import ./firmware/wires { LaneCount }
 
@@ -6,4 +8,25 @@ import ./firmware/wires { LaneCount }
 pub fn even_board(lanes: LaneCount, jitter_ps: F64 = 0.0, noise_mv: F64 = 0.0) -> Board {
   lane = LaneLayout { strobe_mm: 50.0, wires_mm: [50.0; 8], jitter_ps, noise_mv }
   Board { lanes: List.filled(lanes, lane) }
+}
+
+// Most of these are like real boards. In one of every four, the lengths or the noise are extreme.
+pub fn random_board(edit rng: random.Rng, lanes: LaneCount) -> Board {
+  var board = even_board(lanes)
+  extreme = rng.below(16)
+  base_mm = 20.0 + rng.float() * if extreme == 0 { 400.0 } else { 100.0 }
+  for edit lane in board.lanes {
+    shortest_mm = base_mm + rng.float() * 30.0
+    spread_mm = rng.float() * if extreme == 1 { 70.0 } else { 25.0 }
+    mismatch_mm = (rng.float() - 0.5) * if extreme == 2 { 240.0 } else { 30.0 }
+    noisiness = if extreme == 3 { 7.0 } else { 1.0 }
+    lane = LaneLayout {
+      strobe_mm: max(shortest_mm + mismatch_mm, 0.0),
+      wires_mm: arrays.filled_by(_ => shortest_mm + rng.float() * spread_mm),
+      jitter_ps: rng.float() * 40.0 * noisiness,
+      noise_mv: rng.float() * 70.0 * noisiness,
+    }
+  }
+
+  board
 }

@@ -70,9 +70,9 @@ pub fn find_eyes(speed: Speed, wires: WireSet, margin: Margin) -> Sighting {
 }
 
 // Returns a threshold at which all the wires pass with the delays of `settings`. It tries the
-// nearest first, and can't step over a window that holds the margin.
+// nearest first. The delays may be off center, so it finds a window with only half of the margin.
 pub fn find_threshold(settings: Registers, wires: WireSet, margin: Margin) -> Threshold? {
-  stride = 2 * margin.steps + 1
+  stride = margin.steps + 1
   for n in 0..stride_count(max_threshold, stride) {
     threshold = Threshold.of(settings.threshold + outward(n) * stride) else continue
     if probe(Registers { ..settings, threshold }, :stress) & wires == 0 { return threshold }

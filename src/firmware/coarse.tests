@@ -40,20 +40,20 @@ test "a wire with no eye is left out, and the others are still found" {
   }
 }
 
-test "a shared window of thresholds that holds the margin is found from anywhere" (
+test "a shared window of thresholds with half of the margin is found from anywhere" (
   start: Threshold,
 ) {
-  low = each(0, 20, 53)
+  low = each(0, 20, 58)
   phases = Window { low: 128, high: 128 }
   eyes = [
     Rectangle { phases, thresholds: Window { low, high: 63 } },
-    Rectangle { phases, thresholds: Window { low: 0, high: low + 10 } },
+    Rectangle { phases, thresholds: Window { low: 0, high: low + 5 } },
   ]
 
   with Phy = RectangleBoard { eyes } {
     expect find_threshold(Registers { threshold: start }, 0b11, required) is some(found)
-      and low <= found <= low + 10
-    expect Phy.tests_run <= 6
+      and low <= found <= low + 5
+    expect Phy.tests_run <= 11
     expect find_threshold(Registers { threshold: start }, 0b111, required) is none
   }
 }

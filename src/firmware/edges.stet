@@ -18,6 +18,15 @@ pub type Windows = [Window; max_wires]
 
 pub fn Window.middle(self) -> Phase { (@low + @high).floor_div(2) }
 
+// These return the part of a window that's beyond a point, or none if there isn't any.
+pub fn Window.above(self, point: Int) -> Window? {
+  if point >= @high { none } else { Window { low: max(@low, point + 1), high: @high } }
+}
+
+pub fn Window.below(self, point: Int) -> Window? {
+  if point <= @low { none } else { Window { low: @low, high: min(@high, point - 1) } }
+}
+
 // Just past the end of a register's range counts as failing.
 type Bound = Int where min_phase - 1 <= it <= max_phase + 1
 

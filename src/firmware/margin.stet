@@ -64,15 +64,20 @@ fn moved(settings: Registers, taps: Int, steps: Int) -> Registers? {
   registers
 }
 
-fn check_point(settings: Registers, wires: WireSet, margin: Margin, point: Point) {
+// Runs one test, and returns the wires that failed it.
+pub fn failures_at(settings: Registers, margin: Margin, point: Point) -> WireSet {
   registers = moved(settings, point.time.sign() * margin.taps, point.voltage.sign() * margin.steps)
     else fail Shortfall.out_of_reach
-  failed = probe(registers, :stress) & wires
+  probe(registers, :stress)
+}
+
+fn check_point(settings: Registers, wires: WireSet, margin: Margin, point: Point) {
+  failed = failures_at(settings, margin, point) & wires
   if failed != 0 { fail Shortfall.failed(point, failed) }
 }
 
 // Fails at the first point that a wire doesn't pass.
-pub fn check(settings: Registers, wires: WireSet, margin: Margin) {
+pub fn check_margins(settings: Registers, wires: WireSet, margin: Margin) {
   claim if succeeds { passed_with_margin(settings, wires, margin) }
 
   // Settings are refused only for a test that a wire failed, or one that can't be run.

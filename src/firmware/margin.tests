@@ -15,7 +15,7 @@ const margin = Margin { taps: 6, steps: 5 }
 
 // The settings that are checked have a phase of 128 and a threshold of 32.
 fn check_with_hole(phase: Int, threshold: Int, wires: WireSet = 0xff) {
-  with Phy = BoardWithHole { phase, threshold } { check(Registers {}, wires, margin) }
+  with Phy = BoardWithHole { phase, threshold } { check_margins(Registers {}, wires, margin) }
 }
 
 test "one wire that fails at one of the five points is enough to refuse the settings" {
@@ -34,8 +34,12 @@ test "a failure beyond the margin, or on a wire that isn't asked about, doesn't 
 
 test "a margin that runs off the end of a register isn't met"
     with Phy = BoardWithHole { phase: -1, threshold: -1 } {
-  expect check(Registers { threshold: each(5, 58) }, 0xff, margin) succeeds
-  expect check(Registers { threshold: each(4, 59) }, 0xff, margin) fails :out_of_reach
-  expect check(Registers { strobe_delays: [each(6, 249); 8] }, 0xff, margin) succeeds
-  expect check(Registers { strobe_delays: [each(5, 250); 8] }, 0xff, margin) fails :out_of_reach
+  expect check_margins(Registers { threshold: each(5, 58) }, 0xff, margin) succeeds
+  expect check_margins(Registers { threshold: each(4, 59) }, 0xff, margin) fails :out_of_reach
+  expect check_margins(Registers { strobe_delays: [each(6, 249); 8] }, 0xff, margin) succeeds
+  expect check_margins(
+    Registers { strobe_delays: [each(5, 250); 8] },
+    0xff,
+    margin,
+  ) fails :out_of_reach
 }

@@ -1,0 +1,51 @@
+// Trains a board from nothing, at the fastest speed that its wires allow.
+import ./continuity { Faults, find_faults }
+import ./margin { Margin, passed_with_margin }
+import ./phy { Phy, Speed }
+import ./tuning { Rejection, Survey, Tuning, survey, tune }
+import ./wires { WireSet }
+
+pub type Outcome =
+  | accepted(Tuning)
+  | incomplete(Tuning)  // The wires that could be trained passed, but they aren't the whole bus.
+  | no_speed
+
+pub data Training {
+  faults: Faults,
+
+  // This is at the slowest speed, where eyes are widest. Its wires are those that could be trained.
+  survey: Survey,
+
+  // Why each speed that was tried was rejected, by its position in `Speed.all`.
+  rejections: [Rejection?; Speed.all.size],
+  outcome: Outcome,
+}
+
+pub fn train(bus: WireSet, margin: Margin) -> Training uses Phy {
+  claim if result.outcome is :accepted(tuning) { passed_with_margin(tuning.settings, bus, margin) }
+
+  faults = find_faults(bus)
+  known = survey(:mt1600, bus & ~faults.unusable(), margin)
+  var training = Training {
+    faults,
+    survey: known,
+    rejections: [none; Speed.all.size],
+    outcome: :no_speed,
+  }
+
+  if known.wires == 0 { return training }
+
+  for speed in reverse Speed.all {
+    tuning = tune(known, speed, margin) catch rejection {
+      training.rejections[Int(speed)] = rejection
+      continue
+    }
+
+    // Measuring the voltage edges has left the threshold somewhere else.
+    Phy.load(tuning.settings)
+    training.outcome = if known.wires == bus { :accepted(tuning) } else { :incomplete(tuning) }
+    break
+  }
+
+  training
+}

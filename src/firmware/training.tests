@@ -1,0 +1,153 @@
+import random
+import /src/board { Board }
+import /src/oracle
+import /src/samples { even_board, random_board }
+import /src/simulator { Simulator }
+import ./continuity { Faults }
+import ./margin { Steps, Taps }
+import ./phy { Pattern, Registers }
+import ./wires { LaneCount, only, whole_bus }
+
+const usual = Margin { taps: 6, steps: 5 }
+
+data Run { training: Training, tests_run: Size, registers: Registers }
+
+fn train_on(board: Board, margin: Margin = usual, seed: u64 = 1) -> Run {
+  var simulator = Simulator(board, seed)
+  training = with Phy = edit simulator { train(whole_bus(board.lane_count()), margin) }
+  Run { training, tests_run: simulator.tests_run, registers: simulator.registers }
+}
+
+fn Run.accepted_speed(self) -> Speed? {
+  if @training.outcome is :accepted(tuning) { tuning.settings.speed } else { none }
+}
+
+// Noise makes the last tap or step a matter of luck, so the oracle is asked for one more of each.
+fn expect_no_faster_speed(board: Board, run: Run) {
+  next = if run.accepted_speed() is some(speed) { Int(speed) + 1 } else { 0 }
+  if Speed.all.get(next) is some(faster) {
+    expect not oracle.can_run(board, faster, Margin {
+      taps: usual.taps + 1,
+      steps: usual.steps + 1,
+    })
+  }
+}
+
+type SmallMargin = Int where 2 <= it <= 12
+
+test "accepted settings really have the margin, and are left in the registers" (
+  seed: u64,
+  lanes: LaneCount,
+  taps: SmallMargin,
+  steps: SmallMargin,
+) {
+  var rng = random.new(seed)
+  board = random_board(edit rng, lanes)
+  run = train_on(board, Margin { taps, steps }, seed)
+  :accepted(tuning) = run.training.outcome else return
+  expect run.registers == tuning.settings
+  for wire in 0..8 * lanes {
+    expect oracle.could_pass(board, wire, tuning.settings, Margin { taps, steps })
+    expect tuning.timing[wire].low + taps
+      <= tuning.settings.phase(wire)
+      <= tuning.timing[wire].high - taps
+    expect tuning.voltage[wire].low + steps
+      <= tuning.settings.threshold
+      <= tuning.voltage[wire].high - steps
+  }
+}
+
+// The seeds are fixed, since a search in noise can be unlucky, and this isn't promised of every
+// run.
+test "trying every setting finds no faster speed with room to spare" {
+  seed = each(0..60)
+  var rng = random.new(seed)
+  board = random_board(edit rng, 2)
+  expect_no_faster_speed(board, train_on(board, usual, u64(seed)))
+}
+
+test "an eye that runs off either end of the delay lines is still trained as fast as it can be" {
+  var board = even_board(2, jitter_ps: 10.0, noise_mv: 20.0)
+  (strobe_mm, wire_mm) = each((125.0, 60.0), (15.0, 130.0))
+  board.lanes[1].strobe_mm = strobe_mm
+  board.lanes[1].wires_mm = [wire_mm; 8]
+  run = train_on(board)
+  expect run.accepted_speed() is not none
+  expect_no_faster_speed(board, run)
+}
+
+test "without noise, the reported edges are the eye's own" (seed: u64) {
+  var rng = random.new(seed)
+  var board = even_board(2)
+  for edit lane in board.lanes {
+    for edit length in lane.wires_mm { length += 20.0 * rng.float() }
+  }
+
+  :accepted(tuning) = train_on(board).training.outcome else panic("the board is a healthy one")
+  Registers { speed, threshold, .. } = tuning.settings
+  for wire in 0..16 {
+    expect tuning.timing[wire] == oracle.timing_window(board, wire, speed, threshold)
+    expect tuning.voltage[wire]
+      == oracle.voltage_window(board, wire, speed, tuning.settings.phase(wire))
+  }
+}
+
+test "a full bus takes about a hundred tests" {
+  expect train_on(
+    even_board(8, jitter_ps: 20.0, noise_mv: 40.0),
+    usual,
+    each(1, 2, 3, 4, 5),
+  ).tests_run <= 110
+}
+
+test "a dead wire stops any speed from being accepted, and the others are still trained" {
+  run = train_on(Board { ..even_board(2), stuck_high: [11] })
+  expect run.training.faults == Faults { stuck_high: only(11) }
+  expect run.training.survey.wires == 0xffff & ~only(11)
+  expect run.training.outcome is :incomplete(tuning)
+    and tuning.settings.speed == train_on(even_board(2)).accepted_speed()
+}
+
+test "a working wire that's out of the delay lines' reach is left out, but isn't called dead" {
+  var board = even_board(1)
+  board.lanes[0].wires_mm[4] = 300.0
+  training = train_on(board).training
+  expect training.faults == Faults {} and training.survey.wires == 0xef
+  expect training.outcome is :incomplete(_)
+}
+
+test "a board with nothing alive takes only the two steady patterns" {
+  run = train_on(Board { ..even_board(2), dead_strobes: [0, 1] })
+  expect run.training.outcome is :no_speed and run.tests_run == 2
+}
+
+test "a margin that no speed has is rejected at each of them" {
+  training = train_on(even_board(1), Margin { taps: 70, steps: 5 }).training
+  expect training.outcome is :no_speed
+    and training.rejections.all(rejection => rejection is not none)
+}
+
+// Its wires are alive, but each fails the stress pattern at random, whatever the registers say.
+type Babble { rng: random.Rng, rarity: Int }
+
+Babble is Phy {
+  fn load(self, _registers: Registers) {}
+
+  fn run(edit self, pattern: Pattern) -> WireSet {
+    if pattern != :stress { return 0 }
+    var failed = @rng.next()
+    for _ in 0..@rarity { failed &= @rng.next() }
+    failed
+  }
+}
+
+test "training finishes when the answers make no sense" (
+  seed: u64,
+  rarity: u8,
+  taps: Taps,
+  steps: Steps,
+) {
+  with Phy = Babble { rng: random.new(seed), rarity: rarity % 12 } {
+    expect train(u64.max_value(), Margin { taps, steps }).faults == Faults {}
+  }
+}

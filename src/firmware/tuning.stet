@@ -1,0 +1,163 @@
+// Finds the best settings for one speed, or the reason that there are none.
+import arrays
+import ./align { align, short_of_margin }
+import ./coarse
+import ./edges { Window, Windows }
+import ./margin { Margin, Shortfall, check_margins, failures_at, passed_with_margin }
+import ./phy { Phase, Registers, Speed, Threshold, max_phase, min_phase }
+import ./wires { WireSet, has, max_wires }
+
+// New settings are checked more often than saved ones, so that few get through on lucky noise and
+// are then refused at the next boot.
+const confirmations = 3
+
+// Noise can put a measured edge a little too far out. A failed check shows where, so it's worth
+// centering again, but a speed that keeps failing is too marginal to keep.
+const max_corrections = 5
+
+// The timing windows of `wires`, and settings that are centered in them as far as they can be.
+pub data Survey { wires: WireSet, settings: Registers, timing: Windows }
+
+// Settings that have passed the margin check, and each wire's windows around them.
+pub data Tuning { settings: Registers, timing: Windows, voltage: Windows }
+
+// What has been measured at one speed. The threshold is yet to be chosen.
+data Measurements { thresholds: Window, timing: Windows }
+
+pub type Rejection =
+  | no_eye(WireSet)
+  | no_shared_threshold
+  | too_narrow(WireSet)
+  | failed_check(Shortfall)
+
+// Finds the wires' eyes, starting from no knowledge of the board. It leaves out any that has none.
+pub fn survey(speed: Speed, wires: WireSet, margin: Margin) -> Survey {
+  sighting = coarse.find_eyes(speed, wires, margin)
+  start = Registers { speed, threshold: sighting.threshold }
+  timing = edges.timing_windows(start, sighting.seen, sighting.phases)
+  Survey {
+    wires: sighting.seen,
+    settings: align(start, sighting.seen, timing, margin.taps),
+    timing,
+  }
+}
+
+// Whether an eye runs off the end of the delay lines, so that its real middle isn't known.
+fn Survey.is_cut_off(self) -> Bool {
+  for wire, window in @timing {
+    if has(@wires, wire) and (window.low == min_phase or window.high == max_phase) { return true }
+  }
+
+  false
+}
+
+// Returns delays that should be centered at this speed. A wire's bits begin to arrive at the same
+// time at every speed, so an earlier survey usually gives them without a test.
+fn starting_point(known: Survey, speed: Speed, margin: Margin) -> Registers {
+  if speed == known.settings.speed { return known.settings }
+  if known.is_cut_off() {
+    fresh = survey(speed, known.wires, margin)
+    if fresh.wires != known.wires { fail Rejection.no_eye(known.wires & ~fresh.wires) }
+    return fresh.settings
+  }
+
+  lost_taps = Int(known.settings.speed.bit_taps()) - speed.bit_taps()
+  expected = arrays.map(known.timing, window => {
+    Window { ..window, high: (window.high - lost_taps).clamp(min_phase, max_phase) }
+  })
+
+  align(Registers { ..known.settings, speed }, known.wires, expected, margin.taps)
+}
+
+// A wire that fails on both sides can't be helped by moving it. Two tests show that, where finding
+// the edges would take a dozen.
+fn reject_if_hopeless(settings: Registers, wires: WireSet, margin: Margin) {
+  early = failures_at(settings, margin, :earlier) & wires
+  if early == 0 { return }
+  both = failures_at(settings, margin, :later) & early
+  if both != 0 { fail Rejection.too_narrow(both) }
+}
+
+// The threshold comes first, since an eye is widest at its middle.
+fn measure(start: Registers, wires: WireSet, margin: Margin) -> Measurements {
+  passing = coarse.find_threshold(start, wires, margin) else fail Rejection.no_shared_threshold
+  thresholds = edges.shared_voltage_window(Registers { ..start, threshold: passing }, wires)
+  settings = Registers { ..start, threshold: Threshold(thresholds.middle()) }
+
+  reject_if_hopeless(settings, wires, margin) catch Shortfall(e) { fail Rejection.failed_check(e) }
+  timing = edges.timing_windows(settings, wires, arrays.filled_by(wire => settings.phase(wire)))
+  Measurements { thresholds, timing }
+}
+
+fn Measurements.center(self, speed: Speed, wires: WireSet, margin: Margin) -> Registers {
+  start = Registers { speed, threshold: Threshold(@thresholds.middle()) }
+  settings = align(start, wires, @timing, margin.taps)
+  short = short_of_margin(settings, wires, @timing, margin.taps)
+  if short != 0 { fail Rejection.too_narrow(short) }
+  settings
+}
+
+// Returns the measurements without the point that failed, or none if centering again can't help.
+fn Measurements.corrected(
+  self,
+  settings: Registers,
+  margin: Margin,
+  shortfall: Shortfall,
+) -> Measurements? {
+  :failed(point, failed) = shortfall else return none
+  Measurements { thresholds, timing } = self
+  var corrected = self
+  match point {
+    :lower => corrected.thresholds = try thresholds.above(settings.threshold - margin.steps)
+    :higher => corrected.thresholds = try thresholds.below(settings.threshold + margin.steps)
+    :earlier | :later => for wire, window in timing {
+      if not has(failed, wire) { continue }
+      corrected.timing[wire] = try if point == :earlier {
+        window.above(settings.phase(wire) - margin.taps)
+      } else {
+        window.below(settings.phase(wire) + margin.taps)
+      }
+    }
+    :chosen => return none
+  }
+
+  if corrected.thresholds.high - corrected.thresholds.low < 2 * margin.steps {
+    none
+  } else {
+    corrected
+  }
+}
+
+fn confirm(settings: Registers, wires: WireSet, margin: Margin) {
+  for _ in 0..confirmations { check_margins(settings, wires, margin) }
+}
+
+// Tunes the wires of an earlier survey for this speed.
+pub fn tune(known: Survey, speed: Speed, margin: Margin) -> Tuning {
+  claim if succeeds { passed_with_margin(result.settings, known.wires, margin) }
+
+  wires = known.wires
+  var measured = measure(starting_point(known, speed, margin), wires, margin), corrections = 0
+  loop {
+    settings = measured.center(speed, wires, margin)
+    confirm(settings, wires, margin) catch shortfall {
+      if corrections >= max_corrections { fail Rejection.failed_check(shortfall) }
+      measured =
+        measured.corrected(settings, margin, shortfall) else fail Rejection.failed_check(shortfall)
+      corrections += 1
+      continue
+    }
+
+    // Only now is it worth the tests to find each wire's own voltage edges.
+    checked = Window {
+      low: settings.threshold - margin.steps,
+      high: settings.threshold + margin.steps,
+    }
+
+    return Tuning {
+      settings,
+      timing: measured.timing,
+      voltage: edges.voltage_windows(settings, wires, checked),
+    }
+  }
+}
