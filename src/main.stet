@@ -4,8 +4,9 @@
 import cli
 import io
 import ./board
-import ./firmware/continuity
-import ./firmware/phy { Phy }
+import ./firmware/margin { Margin }
+import ./firmware/phy { Phy, tap_ps, threshold_step_mv }
+import ./firmware/training { train }
 import ./firmware/wires
 import ./report
 import ./simulator { Simulator }
@@ -13,10 +14,27 @@ import ./simulator { Simulator }
 // Trains the memory controller of the simulated board that the JSON file BOARD describes.
 data Options {
   board: cli.File,
-  seed: u64 = 1,  // the seed of the board's noise
+  time_margin: MarginPs = 30,     // how much earlier and later every wire has to pass
+  voltage_margin: MarginMv = 50,  // how much lower and higher every wire has to pass
+  seed: u64 = 1,                  // the seed of the board's noise
 }
 
-Options is cli.Cli { board as "BOARD" }
+Options is cli.Cli {
+  board as "BOARD"
+  time_margin as "--time-margin PS"
+  voltage_margin as "--voltage-margin MV"
+}
+
+type MarginPs = Int where 0 <= it <= margin.max_taps * tap_ps
+type MarginMv = Int where 0 <= it <= margin.max_steps * threshold_step_mv
+
+fn required_margin(ps: MarginPs, mv: MarginMv) -> Margin {
+  // Rounding to whole taps and steps never gives less than was asked for, or a whole one more.
+  claim ps <= result.taps * tap_ps < ps + tap_ps
+  claim mv <= result.steps * threshold_step_mv < mv + threshold_step_mv
+
+  Margin { taps: ps.ceil_div(tap_ps), steps: mv.ceil_div(threshold_step_mv) }
+}
 
 const exit_no_speed: u8 = 1
 const exit_bad_input: u8 = 2
@@ -33,9 +51,10 @@ fn main() -> u8 {
 
   bus = wires.whole_bus(layout.lane_count())
   var simulator = Simulator(layout, options.seed)
-  faults = with Phy = edit simulator { continuity.find_faults(bus) }
-  for line in report.fault_lines(faults) { Console.print(line) }
-  Console.print("Ran {simulator.tests_run} pattern tests.")
+  required = required_margin(options.time_margin, options.voltage_margin)
+  trained = with Phy = edit simulator { train(bus, required) }
+  for line in report.findings(trained, bus) { Console.print(line) }
+  Console.print(report.verdict(trained, simulator.tests_run))
 
-  if faults.unusable() == 0 { 0 } else { exit_no_speed }
+  if trained.outcome is :accepted(_) { 0 } else { exit_no_speed }
 }

@@ -36,3 +36,37 @@ test "a board that can't be read is refused" with scenarios {
     }
   })
 }
+
+test "a board is trained at the fastest speed that has the margin" with scenarios {
+  with_boards(() => {
+    lines = run_command("small.json").stdout.lines().map(line => copy line)
+    expect lines[0] == "Rejected 6400 MT/s: too little timing margin on DQ0-DQ7."
+    expect lines[1] == "Rejected 5600 MT/s: too little timing margin on DQ3."
+    expect lines.last() == "Accepted 4800 MT/s after 111 pattern tests."
+
+    // DQ3's eye is at least 226 ps wide at 3200 MT/s, and at most 178 ps at 4000 MT/s.
+    expect run_command("small.json --time-margin 100").stdout.contains("Accepted 3200 MT/s")
+    expect run_command("small.json --voltage-margin 310").stdout.contains("Accepted 3200 MT/s")
+  })
+}
+
+test "no speed is accepted with a wire that can't be trained, or too little margin" with scenarios {
+  with_boards(() => {
+    expect run_command("broken.json").stdout.ends_with("The other wires pass at 4800 MT/s.\n")
+
+    write_file("long.json", small.replace("51.5", "300"))
+    long = run_command("long.json")
+    expect long.exit_code == 1
+    expect long.stdout.starts_with("Alive, but no passing region was found: DQ2.\n")
+
+    demanding = run_command("small.json --time-margin 400")
+    expect demanding.exit_code == 1 and demanding.stdout.count("Rejected") == 7
+  })
+}
+
+test "a margin that the registers could never reach is refused" with scenarios {
+  with_boards(() => {
+    expect run_command("small.json --time-margin 636").exit_code == 2
+    expect run_command("small.json --voltage-margin 311").exit_code == 2
+  })
+}

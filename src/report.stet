@@ -1,9 +1,29 @@
 // Puts the firmware's results into words. Data wires are named DQ0 to DQ63, and strobes DQS0 to
 // DQS7.
 import ./firmware/continuity { Faults }
-import ./firmware/wires { has, max_lanes, max_wires }
+import ./firmware/margin { Point, Shortfall }
+import ./firmware/phy { Speed }
+import ./firmware/training { Training }
+import ./firmware/tuning { Rejection }
+import ./firmware/wires { WireSet, has, max_lanes, max_wires, whole_lane }
 
-pub fn fault_lines(faults: Faults) -> List<Text> {
+// Neighbors are joined, as in "DQ0, DQ4-DQ6".
+fn wire_names(set: WireSet) -> Text {
+  var names = List<Text>(), first = 0
+  for wire in 0..max_wires {
+    if not has(set, wire) {
+      first = wire + 1
+    } else if wire + 1 == max_wires or not has(set, wire + 1) {
+      names.push(if first == wire { "DQ{wire}" } else { "DQ{first}-DQ{wire}" })
+    }
+  }
+
+  names.join(", ")
+}
+
+fn speed_name(speed: Speed) -> Text { "{speed.rate} MT/s" }
+
+fn fault_lines(faults: Faults) -> List<Text> {
   var lines = List<Text>()
   for wire in 0..max_wires {
     if has(faults.stuck_low, wire) { lines.push("Dead wire: DQ{wire} is stuck low.") }
@@ -11,10 +31,67 @@ pub fn fault_lines(faults: Faults) -> List<Text> {
   }
 
   for lane in 0..max_lanes {
-    if not faults.has_dead_strobe(lane) { continue }
-    first = wires.first_wire(lane)
-    lines.push("Dead wire: strobe DQS{lane}, so DQ{first}-DQ{first + 7} can't be tested.")
+    if faults.has_dead_strobe(lane) {
+      lines.push("Dead wire: strobe DQS{lane}, so {wire_names(whole_lane(lane))} can't be tested.")
+    }
   }
 
   lines
+}
+
+table point_name(point: Point) -> Str {
+  :earlier => "the early margin"
+  :later   => "the late margin"
+  :lower   => "the low voltage margin"
+  :higher  => "the high voltage margin"
+  :chosen  => "the chosen setting"
+}
+
+fn shortfall_text(shortfall: Shortfall) -> Text {
+  match shortfall {
+    :out_of_reach => "the margin runs off the end of a register"
+    :failed(point, failed) => "{wire_names(failed)} failed at {point_name(point)}"
+  }
+}
+
+fn rejection_text(rejection: Rejection) -> Text {
+  match rejection {
+    :no_eye(unseen) => "no passing region was found for {wire_names(unseen)}"
+    :no_shared_threshold => "no threshold was found at which every wire passes"
+    :too_narrow(short) => "too little timing margin on {wire_names(short)}"
+    :failed_check(shortfall) => shortfall_text(shortfall)
+  }
+}
+
+// Says what was wrong with the board, and with each speed that was rejected.
+pub fn findings(training: Training, bus: WireSet) -> List<Text> {
+  var lines = fault_lines(training.faults)
+  unseen = bus & ~training.faults.unusable() & ~training.survey.wires
+  if unseen != 0 {
+    lines.push("Alive, but no passing region was found: {wire_names(unseen)}.")
+  }
+
+  for speed in reverse Speed.all {
+    if training.rejections[Int(speed)] is some(rejection) {
+      lines.push("Rejected {speed_name(speed)}: {rejection_text(rejection)}.")
+    }
+  }
+
+  lines
+}
+
+pub fn verdict(training: Training, tests_run: Int) -> Text {
+  cost = "after {tests_run} pattern tests"
+  match training.outcome {
+    :accepted(tuning) => "Accepted {speed_name(tuning.settings.speed)} {cost}."
+    :incomplete(tuning) =>
+      "No speed was accepted {cost}. The other wires pass at {speed_name(tuning.settings.speed)}."
+    :no_speed => "No speed was accepted {cost}."
+  }
+}
+
+test wire_names {
+  0b1                   => "DQ0"
+  0b111_0001            => "DQ0, DQ4-DQ6"
+  0xc000_0000_0000_0180 => "DQ7-DQ8, DQ62-DQ63"
 }

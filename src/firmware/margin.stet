@@ -3,8 +3,11 @@ import ./phy { Registers, StrobeDelay, Threshold, max_strobe_delay, max_threshol
 import ./wires { WireSet, max_lanes }
 
 // A margin can be at most half of its register's range, since it's needed on both sides.
-pub type Taps = Int where 0 <= it <= max_strobe_delay / 2
-pub type Steps = Int where 0 <= it <= max_threshold / 2
+pub const max_taps = max_strobe_delay / 2
+pub const max_steps = max_threshold / 2
+
+pub type Taps = Int where 0 <= it <= max_taps
+pub type Steps = Int where 0 <= it <= max_steps
 
 // How far the sample point and the threshold have to be able to move, in each direction.
 pub data Margin { taps: Taps, steps: Steps }
