@@ -53,8 +53,7 @@ fn main() -> u8 {
   var simulator = Simulator(layout, options.seed)
   required = required_margin(options.time_margin, options.voltage_margin)
   trained = with Phy = edit simulator { train(bus, required) }
-  for line in report.findings(trained, bus) { Console.print(line) }
-  Console.print(report.verdict(trained, simulator.tests_run))
+  Console.print(report.training_report(trained, bus, required, simulator.tests_run))
 
   if trained.outcome is :accepted(_) { 0 } else { exit_no_speed }
 }

@@ -70,3 +70,13 @@ test "a margin that the registers could never reach is refused" with scenarios {
     expect run_command("small.json --voltage-margin 311").exit_code == 2
   })
 }
+
+test "every wire that could be trained has a diagram, even if no speed passes" with scenarios {
+  with_boards(() => {
+    expect run_command("small.json").stdout.count("\n DQ") == 8
+    expect run_command("broken.json").stdout.count("\n DQ") == 14
+
+    demanding = run_command("small.json --time-margin 290").stdout
+    expect demanding.contains("Margins at 1600 MT/s") and demanding.count("x===") == 8
+  })
+}

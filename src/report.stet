@@ -1,7 +1,8 @@
 // Puts the firmware's results into words. Data wires are named DQ0 to DQ63, and strobes DQS0 to
 // DQS7.
+import ./diagram
 import ./firmware/continuity { Faults }
-import ./firmware/margin { Point, Shortfall }
+import ./firmware/margin { Margin, Point, Shortfall }
 import ./firmware/phy { Speed }
 import ./firmware/training { Training }
 import ./firmware/tuning { Rejection }
@@ -64,7 +65,7 @@ fn rejection_text(rejection: Rejection) -> Text {
 }
 
 // Says what was wrong with the board, and with each speed that was rejected.
-pub fn findings(training: Training, bus: WireSet) -> List<Text> {
+fn findings(training: Training, bus: WireSet) -> List<Text> {
   var lines = fault_lines(training.faults)
   unseen = bus & ~training.faults.unusable() & ~training.survey.wires
   if unseen != 0 {
@@ -80,7 +81,18 @@ pub fn findings(training: Training, bus: WireSet) -> List<Text> {
   lines
 }
 
-pub fn verdict(training: Training, tests_run: Int) -> Text {
+// If no speed passed, the survey's timing is the best clue to why.
+fn margins(training: Training, margin: Margin) -> List<Text> {
+  survey = training.survey
+  if survey.wires == 0 { return [] }
+  match training.outcome {
+    :accepted(tuning) | :incomplete(tuning) =>
+      diagram.draw(tuning.settings, survey.wires, margin, tuning.timing, tuning.voltage)
+    :no_speed => diagram.draw(survey.settings, survey.wires, margin, survey.timing, none)
+  }
+}
+
+fn verdict(training: Training, tests_run: Int) -> Text {
   cost = "after {tests_run} pattern tests"
   match training.outcome {
     :accepted(tuning) => "Accepted {speed_name(tuning.settings.speed)} {cost}."
@@ -88,6 +100,11 @@ pub fn verdict(training: Training, tests_run: Int) -> Text {
       "No speed was accepted {cost}. The other wires pass at {speed_name(tuning.settings.speed)}."
     :no_speed => "No speed was accepted {cost}."
   }
+}
+
+pub fn training_report(training: Training, bus: WireSet, margin: Margin, tests_run: Int) -> Text {
+  paragraphs = [findings(training, bus), margins(training, margin), [verdict(training, tests_run)]]
+  paragraphs.filter(lines => not lines.is_empty()).map(lines => lines.join("\n")).join("\n\n")
 }
 
 test wire_names {
