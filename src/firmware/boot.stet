@@ -1,0 +1,34 @@
+// What the firmware does at each boot: check any saved settings, and train only if it has to.
+import ./margin { Margin, Shortfall, check_margins, passed_with_margin }
+import ./phy { Phy, Registers }
+import ./training { Training, train }
+import ./wires { WireSet }
+
+pub type Boot =
+  | restored(Registers)
+  | trained(training: Training, stale: Shortfall?)  // `stale` is why saved settings were refused.
+
+// The settings that the memory may be used with, if there are any.
+pub fn Boot.settings(self) -> Registers? {
+  match self {
+    :restored(settings) => settings
+    :trained(training, _) => if training.outcome is :accepted(tuning) {
+      tuning.settings
+    } else {
+      none
+    }
+  }
+}
+
+pub fn boot(saved: Registers?, bus: WireSet, margin: Margin) -> Boot uses Phy {
+  // Whether they're saved or new, settings are used only if they passed during this boot.
+  claim if result.settings() is some(settings) { passed_with_margin(settings, bus, margin) }
+  claim if result is :restored(settings) { saved == settings and Phy.run.calls.size <= 5 }
+
+  settings = saved else return :trained(train(bus, margin), none)
+  check_margins(settings, bus, margin) catch shortfall {
+    return :trained(train(bus, margin), shortfall)
+  }
+
+  :restored(settings)
+}

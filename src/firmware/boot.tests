@@ -1,0 +1,40 @@
+import /src/board { Board }
+import /src/samples { even_board }
+import /src/simulator { Simulator }
+import ./wires { only }
+
+const usual = Margin { taps: 6, steps: 4 }
+
+fn boot_on(board: Board, saved: Registers?, margin: Margin = usual) -> Boot {
+  with Phy = Simulator(board, 1) { boot(saved, 0xffff, margin) }
+}
+
+fn trained_settings() -> Registers {
+  boot_on(even_board(2), none).settings() else panic("the board is a healthy one")
+}
+
+test "saved settings that still pass are restored with five tests"
+    with Phy = Simulator(even_board(2), 1) {
+  settings = trained_settings()
+  expect boot(settings, 0xffff, usual) is :restored(restored) and restored == settings
+  expect Phy.tests_run == 5 and Phy.registers == settings
+}
+
+test "a board that has changed is trained again" {
+  var board = even_board(2)
+  board.lanes[1].wires_mm[2] = 60.0
+  booted = boot_on(board, trained_settings())
+  expect booted is :trained(_, some(:failed(:earlier, failed))) and failed == only(10)
+  expect booted.settings() is some(settings) and settings.phase(10) > settings.phase(9)
+}
+
+test "saved settings are held to today's margin" {
+  expect boot_on(even_board(2), trained_settings(), Margin { taps: 20, steps: 4 })
+    is :trained(_, some(_))
+}
+
+test "a wire that has died since is named, and leaves no settings" {
+  booted = boot_on(Board { ..even_board(2), stuck_low: [7] }, trained_settings())
+  expect booted is :trained(training, some(_)) and training.faults.stuck_low == only(7)
+  expect booted.settings() is none
+}
