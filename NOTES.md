@@ -4,7 +4,7 @@
 - **Can a board with a dead wire get a speed?** The spec accepts a speed "only if every wire
   passes", and also says that training finishes. So the other wires are trained and reported, but no
   speed is accepted and nothing is saved.
-- **How much margin is required?** The spec gives no figure. It's 30 ps and 50 mV on each side,
+- **How much margin is required?** The spec gives no figure. It's 30 ps and 60 mV on each side,
   unless the command line says otherwise.
 - **Is "a threshold voltage" one for the whole bus?** It's taken to be, so all wires share it.
 

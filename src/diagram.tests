@@ -27,12 +27,12 @@ test "a diagram has a row for each trained wire, under its strobe" {
   timing[9] = Window { low: 96, high: 126 }
   voltage[9].low = 0
   expect draw(settings, 0x0201, Margin { taps: 6, steps: 4 }, timing, voltage).join("\n") == """
-    Margins at 3200 MT/s, with the threshold at 400 mV:
-    wire taps      early and late ps, 10 a column      low and high mV, 20 a column
+    Margins at 3200 MT/s, with the threshold at 340 mV:
+    wire taps      early and late ps, 10 a column      low and high mV, 30 a column
     DQS0  128
-     DQ0    0  90  ...------===|===---......  60  100  .......---==|==---------- 240
+     DQ0    0  90  ...------===|===---......  60  150  .......---==|==---------- 360
     DQS1  128
-     DQ9    8 120  ---------===|===.........  30  200+ ..--------==|==---------- 240
+     DQ9    8 120  ---------===|===.........  30  300+ ..--------==|==---------- 360
     Key: | chosen  = required  - spare  . fails  x required, but fails  + or more
     """
 }

@@ -15,7 +15,7 @@ import ./simulator { Simulator }
 data Options {
   board: cli.File,
   time_margin: MarginPs = 30,     // how much earlier and later every wire has to pass
-  voltage_margin: MarginMv = 50,  // how much lower and higher every wire has to pass
+  voltage_margin: MarginMv = 60,  // how much lower and higher every wire has to pass
   seed: u64 = 1,                  // the seed of the board's noise
 }
 

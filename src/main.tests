@@ -41,12 +41,12 @@ test "a board is trained at the fastest speed that has the margin" with scenario
   with_boards(() => {
     lines = run_command("small.json").stdout.lines().map(line => copy line)
     expect lines[0] == "Rejected 6400 MT/s: too little timing margin on DQ0-DQ7."
-    expect lines[1] == "Rejected 5600 MT/s: too little timing margin on DQ3."
-    expect lines.last() == "Accepted 4800 MT/s after 111 pattern tests."
+    expect lines[1] == "Rejected 5600 MT/s: too little timing margin on DQ1."
+    expect lines.last() == "Accepted 4800 MT/s after 94 pattern tests."
 
     // DQ3's eye is at least 226 ps wide at 3200 MT/s, and at most 178 ps at 4000 MT/s.
     expect run_command("small.json --time-margin 100").stdout.contains("Accepted 3200 MT/s")
-    expect run_command("small.json --voltage-margin 310").stdout.contains("Accepted 3200 MT/s")
+    expect run_command("small.json --voltage-margin 310").stdout.contains("Accepted 4000 MT/s")
   })
 }
 
@@ -67,7 +67,7 @@ test "no speed is accepted with a wire that can't be trained, or too little marg
 test "a margin that the registers could never reach is refused" with scenarios {
   with_boards(() => {
     expect run_command("small.json --time-margin 636").exit_code == 2
-    expect run_command("small.json --voltage-margin 311").exit_code == 2
+    expect run_command("small.json --voltage-margin 466").exit_code == 2
   })
 }
 

@@ -4,6 +4,7 @@
 // arrives, so delaying the strobe samples later in the bit, and delaying the wire samples earlier.
 // The difference between the two is the wire's phase. The sample is then compared with a threshold
 // voltage that all wires share. The phases and thresholds at which a wire passes are its eye.
+import bytes { Bytes }
 import ./wires { Wire, WireSet, lane_of, max_lanes, max_wires }
 
 // Delays are counted in taps.
@@ -12,8 +13,8 @@ pub const max_strobe_delay = 255
 pub const max_wire_delay = 31
 
 // The threshold is counted in steps above the lowest.
-pub const threshold_step_mv = 10
-pub const lowest_threshold_mv = 200
+pub const threshold_step_mv = 15
+pub const lowest_threshold_mv = 40
 pub const middle_threshold = 32
 pub const max_threshold = 63
 
@@ -53,6 +54,8 @@ pub data Registers {
   strobe_delays: [StrobeDelay; max_lanes] = [128; max_lanes],
   wire_delays: [WireDelay; max_wires] = [0; max_wires],
 }
+
+pub Registers is Bytes { is_saved = true }
 
 pub fn Registers.phase(self, wire: Wire) -> Phase {
   @strobe_delays[lane_of(wire)] - @wire_delays[wire]

@@ -8,7 +8,7 @@ import ./margin { Steps, Taps }
 import ./phy { Pattern, Registers }
 import ./wires { LaneCount, only, whole_bus }
 
-const usual = Margin { taps: 6, steps: 5 }
+const usual = Margin { taps: 6, steps: 4 }
 
 data Run { training: Training, tests_run: Size, registers: Registers }
 
@@ -92,12 +92,12 @@ test "without noise, the reported edges are the eye's own" (seed: u64) {
   }
 }
 
+// An unlucky run has to correct an edge, and then starts its checks again.
 test "a full bus takes about a hundred tests" {
-  expect train_on(
-    even_board(8, jitter_ps: 20.0, noise_mv: 40.0),
-    usual,
-    each(1, 2, 3, 4, 5),
-  ).tests_run <= 110
+  board = even_board(8, jitter_ps: 20.0, noise_mv: 40.0)
+  counts = List.filled_by(20, seed => train_on(board, usual, u64(seed)).tests_run)
+  expect counts.sum() <= 95 * counts.size
+  expect counts.all(count => count <= 115)
 }
 
 test "a dead wire stops any speed from being accepted, and the others are still trained" {
