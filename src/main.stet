@@ -1,22 +1,26 @@
-// memtrain BOARD
+// memtrain BOARD [--settings FILE]
 //
 // Puts a simulated board behind the controller, runs the firmware on it, and prints what happened.
 import cli
 import io
-import ./board
+import system { unquoted_line }
+import ./board { Board }
+import ./firmware/boot { boot }
 import ./firmware/margin { Margin }
-import ./firmware/phy { Phy, tap_ps, threshold_step_mv }
-import ./firmware/training { train }
+import ./firmware/phy { Phy, Registers, tap_ps, threshold_step_mv }
 import ./firmware/wires
 import ./report
+import ./saved
 import ./simulator { Simulator }
 
 // Trains the memory controller of the simulated board that the JSON file BOARD describes.
 data Options {
   board: cli.File,
-  time_margin: MarginPs = 30,     // how much earlier and later every wire has to pass
+  settings: cli.File?,  // check the settings saved here, and if they fail, train and replace them
+  retrain: Bool,  // train even if the saved settings would pass
+  time_margin: MarginPs = 30,  // how much earlier and later every wire has to pass
   voltage_margin: MarginMv = 60,  // how much lower and higher every wire has to pass
-  seed: u64 = 1,                  // the seed of the board's noise
+  seed: u64 = 1,  // the seed of the board's noise
 }
 
 Options is cli.Cli {
@@ -38,22 +42,68 @@ fn required_margin(ps: MarginPs, mv: MarginMv) -> Margin {
 
 const exit_no_speed: u8 = 1
 const exit_bad_input: u8 = 2
+const exit_not_saved: u8 = 3
+
+type Failure = bad_input(Text) | not_saved(Text)
+
+fn read_board(file: cli.File) -> Board {
+  source = io.read(file.path()) catch e { fail Failure.bad_input("{e}") }
+  board.parse(source) catch e { fail Failure.bad_input("{file}: {e}") }
+}
+
+// Returns none if there's no such file yet.
+fn read_settings_file(file: cli.File, board_file: cli.File) -> List<u8>? {
+  is_board = io.is_same_file(file.path(), board_file.path()) catch e {
+    fail Failure.bad_input("{e}")
+  }
+
+  if is_board {
+    fail Failure.bad_input("--settings names the board's own file")
+  }
+
+  io.read(file.path()) catch e {
+    if e.reason is :missing { none } else { fail Failure.bad_input("{e}") }
+  }
+}
+
+fn settings_to_check(options: Options) -> Registers? {
+  file = try read_settings_file(try options.settings, options.board)
+  if options.retrain { return none }
+
+  settings = saved.decode(file)
+  if settings is none { Console.print("The saved settings are damaged.") }
+  settings
+}
+
+// Returns whether the memory can be used.
+fn run(options: Options) -> Bool {
+  layout = read_board(options.board)
+  bus = wires.whole_bus(layout.lane_count())
+  required = required_margin(options.time_margin, options.voltage_margin)
+
+  var simulator = Simulator(layout, options.seed)
+  candidate = settings_to_check(options)
+  booted = with Phy = edit simulator { boot(candidate, bus, required) }
+  Console.print(report.boot_report(booted, bus, required, simulator.tests_run))
+
+  settings = booted.settings() else return false
+  if booted is :trained(_, _) and options.settings is some(file) {
+    io.save(file.path(), saved.encode(settings)) catch e { fail Failure.not_saved("{e}") }
+    Console.print("Saved the settings.")
+  }
+
+  true
+}
 
 fn main() -> u8 {
   options = cli.read<Options>("memtrain") catch e { return cli.report(e) }
-  source = io.read(options.board.path()) catch e {
-    return io.report(exit_bad_input, "memtrain: {e}")
+  is_usable = run(options) catch failure {
+    return match failure {
+      :bad_input(why) => io.report(exit_bad_input, "memtrain: {unquoted_line(why)}")
+      :not_saved(why) =>
+        io.report(exit_not_saved, "memtrain: the settings weren't saved: {unquoted_line(why)}")
+    }
   }
 
-  layout = board.parse(source) catch e {
-    return io.report(exit_bad_input, "memtrain: {options.board}: {e}")
-  }
-
-  bus = wires.whole_bus(layout.lane_count())
-  var simulator = Simulator(layout, options.seed)
-  required = required_margin(options.time_margin, options.voltage_margin)
-  trained = with Phy = edit simulator { train(bus, required) }
-  Console.print(report.training_report(trained, bus, required, simulator.tests_run))
-
-  if trained.outcome is :accepted(_) { 0 } else { exit_no_speed }
+  if is_usable { 0 } else { exit_no_speed }
 }

@@ -1,5 +1,7 @@
 // These tests run the real main on a simulated machine.
-import server/scenarios { CommandResult, run_command, write_file }
+import server/scenarios {
+  CommandResult, check_all_or_nothing, check_concurrent, read_file_bytes, run_command, write_file,
+}
 
 const small: [u8] = embed "../boards/small.json"
 const broken: [u8] = embed "../boards/broken.json"
@@ -78,5 +80,75 @@ test "every wire that could be trained has a diagram, even if no speed passes" w
 
     demanding = run_command("small.json --time-margin 290").stdout
     expect demanding.contains("Margins at 1600 MT/s") and demanding.count("x===") == 8
+  })
+}
+
+const restored = CommandResult {
+  stdout: "Accepted the saved settings for 4800 MT/s after 5 pattern tests.\n",
+}
+
+test "the first boot saves its settings, and later ones only check them" with scenarios {
+  with_boards(() => {
+    expect run_command("small.json --settings s").stdout.ends_with("\nSaved the settings.\n")
+    first = read_file_bytes("s")
+    expect run_command("small.json --settings s --seed 2") == restored
+    expect read_file_bytes("s") == first
+    expect run_command("small.json --settings s --retrain").stdout.contains("Margins at 4800")
+  })
+}
+
+test "saved settings that fail, or are damaged, are replaced" with scenarios {
+  with_boards(() => {
+    write_file("other.json", small.replace("51.5", "62"))
+    expect run_command("other.json --settings s").exit_code == 0
+    expect run_command("small.json --settings s").stdout
+      .starts_with("Rejected the saved settings: DQ2 failed at the late margin.\n")
+    expect run_command("small.json --settings s") == restored
+
+    write_file("s", (read_file_bytes("s") else [])[1..])
+    expect run_command("small.json --settings s").stdout
+      .starts_with("The saved settings are damaged.\n")
+    expect run_command("small.json --settings s") == restored
+  })
+}
+
+test "nothing is saved unless a speed is accepted" with scenarios {
+  with_boards(() => {
+    expect run_command("broken.json --settings s").exit_code == 1
+    expect read_file_bytes("s") is none
+
+    expect run_command("small.json --settings s").exit_code == 0
+    expect run_command("broken.json --settings s").exit_code == 1
+    expect run_command("small.json --settings s") == restored
+  })
+}
+
+test "settings never overwrite the board, and a failed save is reported" with scenarios {
+  with_boards(() => {
+    expect run_command("small.json --settings ./small.json --retrain")
+      == CommandResult { exit_code: 2, stderr: "memtrain: --settings names the board's own file\n" }
+
+    unsaved = run_command("small.json --settings nowhere/s")
+    expect unsaved.exit_code == 3 and unsaved.stderr.contains("the settings weren't saved")
+  })
+}
+
+test "whatever fails, the saved settings are the old ones or the new ones" with scenarios {
+  with_boards(() => {
+    expect run_command("small.json --settings s").exit_code == 0
+
+    // A boot that restores settings doesn't write or sync them. So after a failed sync, a power cut
+    // can bring back the old file, which does no harm, since the next boot checks it like any
+    // other.
+    check_all_or_nothing("small.json --settings s --time-margin 100", second_run_lasts: false)
+  })
+}
+
+test "two boots that save at once leave the settings of one of them" with scenarios {
+  with_boards(() => {
+    check_concurrent(
+      "small.json --settings s --retrain",
+      "small.json --settings s --retrain --time-margin 100",
+    )
   })
 }

@@ -1,6 +1,7 @@
 // Puts the firmware's results into words. Data wires are named DQ0 to DQ63, and strobes DQS0 to
 // DQS7.
 import ./diagram
+import ./firmware/boot { Boot }
 import ./firmware/continuity { Faults }
 import ./firmware/margin { Margin, Point, Shortfall }
 import ./firmware/phy { Speed }
@@ -102,9 +103,19 @@ fn verdict(training: Training, tests_run: Int) -> Text {
   }
 }
 
-pub fn training_report(training: Training, bus: WireSet, margin: Margin, tests_run: Int) -> Text {
+fn training_report(training: Training, bus: WireSet, margin: Margin, tests_run: Int) -> Text {
   paragraphs = [findings(training, bus), margins(training, margin), [verdict(training, tests_run)]]
   paragraphs.filter(lines => not lines.is_empty()).map(lines => lines.join("\n")).join("\n\n")
+}
+
+pub fn boot_report(booted: Boot, bus: WireSet, margin: Margin, tests_run: Int) -> Text {
+  match booted {
+    :restored(settings) => "Accepted the saved settings for {speed_name(settings.speed)} after {tests_run} pattern tests."
+    :trained(training, none) => training_report(training, bus, margin, tests_run)
+    :trained(training, some(shortfall)) =>
+      "Rejected the saved settings: {shortfall_text(shortfall)}.\n"
+        + training_report(training, bus, margin, tests_run)
+  }
 }
 
 test wire_names {
