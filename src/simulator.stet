@@ -36,6 +36,8 @@ pub type Eye {
 }
 
 pub fn Eye.new(board: Board, wire: Wire, speed: Speed) -> Eye {
+  require lane_of(wire) < board.lanes.size
+
   lane = board.lanes[lane_of(wire)]
   length_mm = lane.wires_mm[wire % wires_per_lane]
   exposure = length_mm * F64(speed.rate) / 1000.0

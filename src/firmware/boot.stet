@@ -25,6 +25,12 @@ pub fn boot(saved: Registers?, bus: WireSet, margin: Margin) -> Boot uses Phy {
   claim if result.settings() is some(settings) { passed_with_margin(settings, bus, margin) }
   claim if result is :restored(settings) { saved == settings and Phy.run.calls.size <= 5 }
 
+  // It finishes whatever the board answers, and needs no heap, since there's no memory to put one
+  // in.
+  claim terminates
+  claim never panics except [simulator.Simulator.run]
+  claim never allocates
+
   settings = saved else return :trained(train(bus, margin), none)
   check_margins(settings, bus, margin) catch shortfall {
     return :trained(train(bus, margin), shortfall)

@@ -15,6 +15,7 @@ import ./wires {
 pub data Window { low: Phase, high: Phase }
 
 pub type Windows = [Window; max_wires]
+pub type VoltageWindow = Window where 0 <= it.low <= max_threshold and 0 <= it.high <= max_threshold
 
 pub fn Window.middle(self) -> Phase { (@low + @high).floor_div(2) }
 
@@ -127,18 +128,26 @@ pub fn timing_windows(settings: Registers, wires: WireSet, passing: [Phase; max_
   windows_between(early, late)
 }
 
-fn bisect_shared_threshold(settings: Registers, wires: WireSet, failing: Bound) -> Phase {
+spec fn Bracket.is_of_thresholds(self) -> Bool {
+  0 <= @passing <= max_threshold and -1 <= @failing <= max_threshold + 1
+}
+
+fn bisect_shared_threshold(settings: Registers, wires: WireSet, failing: Bound) -> Threshold {
+  require -1 <= failing <= max_threshold + 1
+
   var bracket = Bracket { passing: settings.threshold, failing }
   while bracket.is_open() {
+    invariant bracket.is_of_thresholds()
+
     threshold = Threshold(bracket.middle())
     bracket.narrow(threshold, probe(Registers { ..settings, threshold }, :stress) & wires == 0)
   }
 
-  bracket.passing
+  Threshold(bracket.passing)
 }
 
 // Finds the thresholds at which all the wires pass together. They've passed with `settings`.
-pub fn shared_voltage_window(settings: Registers, wires: WireSet) -> Window {
+pub fn shared_voltage_window(settings: Registers, wires: WireSet) -> VoltageWindow {
   Window {
     low: bisect_shared_threshold(settings, wires, -1),
     high: bisect_shared_threshold(settings, wires, max_threshold + 1),
@@ -146,9 +155,15 @@ pub fn shared_voltage_window(settings: Registers, wires: WireSet) -> Window {
 }
 
 fn bisect_thresholds(settings: Registers, wires: WireSet, start: Bracket) -> Brackets {
+  proved require start.is_of_thresholds()
+
   var brackets = brackets_for(wires, _ => start)
   for leader in 0..max_wires {
+    invariant every bracket in brackets { bracket.is_of_thresholds() }
+
     while brackets[leader].is_open() {
+      invariant every bracket in brackets { bracket.is_of_thresholds() }
+
       threshold = Threshold(brackets[leader].middle())
       failed = probe(Registers { ..settings, threshold }, :stress)
       for wire in 0..max_wires { brackets[wire].narrow(threshold, not has(failed, wire)) }
@@ -160,9 +175,7 @@ fn bisect_thresholds(settings: Registers, wires: WireSet, start: Bracket) -> Bra
 
 // Finds each wire's own window of thresholds, at the delays of `settings`. All the wires have
 // passed there at both ends of `passing`.
-pub fn voltage_windows(settings: Registers, wires: WireSet, passing: Window) -> Windows {
-  require 0 <= passing.low <= max_threshold, 0 <= passing.high <= max_threshold
-
+pub fn voltage_windows(settings: Registers, wires: WireSet, passing: VoltageWindow) -> Windows {
   lows = bisect_thresholds(settings, wires, Bracket { passing: passing.low, failing: -1 })
   highs = bisect_thresholds(settings, wires, Bracket {
     passing: passing.high,

@@ -81,7 +81,9 @@ fn check_point(settings: Registers, wires: WireSet, margin: Margin, point: Point
 
 // Fails at the first point that a wire doesn't pass.
 pub fn check_margins(settings: Registers, wires: WireSet, margin: Margin) {
-  claim if succeeds { passed_with_margin(settings, wires, margin) }
+  claim if succeeds {
+    is_within_reach(settings, margin) and passed_with_margin(settings, wires, margin)
+  }
 
   // Settings are refused only for a test that a wire failed, or one that can't be run.
   claim if fails {

@@ -2,7 +2,7 @@
 import arrays
 import ./align { align, short_of_margin }
 import ./coarse
-import ./edges { Window, Windows }
+import ./edges { VoltageWindow, Window, Windows }
 import ./margin { Margin, Shortfall, check_margins, failures_at, passed_with_margin }
 import ./phy { Phase, Registers, Speed, Threshold, max_phase, min_phase }
 import ./wires { WireSet, has, max_wires }
@@ -22,7 +22,7 @@ pub data Survey { wires: WireSet, settings: Registers, timing: Windows }
 pub data Tuning { settings: Registers, timing: Windows, voltage: Windows }
 
 // What has been measured at one speed. The threshold is yet to be chosen.
-data Measurements { thresholds: Window, timing: Windows }
+data Measurements { thresholds: VoltageWindow, timing: Windows }
 
 pub type Rejection =
   | no_eye(WireSet)
@@ -128,8 +128,13 @@ fn Measurements.corrected(
   }
 }
 
-fn confirm(settings: Registers, wires: WireSet, margin: Margin) {
+// Returns the lowest and the highest threshold that were seen to pass.
+fn confirm(settings: Registers, wires: WireSet, margin: Margin) -> VoltageWindow {
+  claim if succeeds { passed_with_margin(settings, wires, margin) }
+  claim never panics except [simulator.Simulator.run]
+
   for _ in 0..confirmations { check_margins(settings, wires, margin) }
+  Window { low: settings.threshold - margin.steps, high: settings.threshold + margin.steps }
 }
 
 // Tunes the wires of an earlier survey for this speed.
@@ -140,7 +145,7 @@ pub fn tune(known: Survey, speed: Speed, margin: Margin) -> Tuning {
   var measured = measure(starting_point(known, speed, margin), wires, margin), corrections = 0
   loop {
     settings = measured.center(speed, wires, margin)
-    confirm(settings, wires, margin) catch shortfall {
+    passing = confirm(settings, wires, margin) catch shortfall {
       if corrections >= max_corrections { fail Rejection.failed_check(shortfall) }
       measured =
         measured.corrected(settings, margin, shortfall) else fail Rejection.failed_check(shortfall)
@@ -149,15 +154,7 @@ pub fn tune(known: Survey, speed: Speed, margin: Margin) -> Tuning {
     }
 
     // Only now is it worth the tests to find each wire's own voltage edges.
-    checked = Window {
-      low: settings.threshold - margin.steps,
-      high: settings.threshold + margin.steps,
-    }
-
-    return Tuning {
-      settings,
-      timing: measured.timing,
-      voltage: edges.voltage_windows(settings, wires, checked),
-    }
+    voltage = edges.voltage_windows(settings, wires, passing)
+    return Tuning { settings, timing: measured.timing, voltage }
   }
 }
