@@ -40,6 +40,18 @@ fn required_margin(ps: MarginPs, mv: MarginMv) -> Margin {
   Margin { taps: ps.ceil_div(tap_ps), steps: mv.ceil_div(threshold_step_mv) }
 }
 
+// The only thing that's ever written is the settings that this boot accepted.
+claim before io.save(_, file) {
+  any boot returned booted {
+    booted.settings() is some(settings) and saved.encode(settings) == file
+  }
+}
+
+claim never uses files except [io.read, io.is_same_file, io.save]
+
+// The other claims speak of tests by way of `probe`, so nothing may go around it.
+claim never uses Phy.run except [phy.probe]
+
 const exit_no_speed: u8 = 1
 const exit_bad_input: u8 = 2
 const exit_not_saved: u8 = 3
@@ -77,6 +89,17 @@ fn settings_to_check(options: Options) -> Registers? {
 
 // Returns whether the memory can be used.
 fn run(options: Options) -> Bool {
+  // The firmware is given the whole bus, and at least the margin that was asked for.
+  claim before boot(_, tested, required) {
+    required.taps * tap_ps >= options.time_margin
+      and required.steps * threshold_step_mv >= options.voltage_margin
+      and any read_board returned layout { tested == wires.whole_bus(layout.lanes.size) }
+  }
+
+  claim if succeeds and result {
+    any boot returned booted { booted.settings() is not none }
+  }
+
   layout = read_board(options.board)
   bus = wires.whole_bus(layout.lane_count())
   required = required_margin(options.time_margin, options.voltage_margin)

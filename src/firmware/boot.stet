@@ -23,6 +23,10 @@ pub fn Boot.settings(self) -> Registers? {
 pub fn boot(saved: Registers?, bus: WireSet, margin: Margin) -> Boot uses Phy {
   // Whether they're saved or new, settings are used only if they passed during this boot.
   claim if result.settings() is some(settings) { passed_with_margin(settings, bus, margin) }
+  claim if result.settings() is some(settings) {
+    last Phy.load(loaded) returned _ and loaded == settings
+  }
+
   claim if result is :restored(settings) { saved == settings and Phy.run.calls.size <= 5 }
 
   // It finishes whatever the board answers, and needs no heap, since there's no memory to put one

@@ -32,6 +32,8 @@ fn all_at(speed: Speed, threshold: Threshold, phase: Phase) -> Registers {
 }
 
 fn sweep_phases(speed: Speed, threshold: Threshold, wires: WireSet, stride: Stride) -> Sighting {
+  claim result.seen & ~wires == 0
+
   var sighting = Sighting { threshold }
   for n in 0..stride_count(max_phase - min_phase, stride) {
     phase = Phase.of(speed.nominal_phase() + outward(n) * stride) else continue
@@ -50,6 +52,8 @@ fn sweep_phases(speed: Speed, threshold: Threshold, wires: WireSet, stride: Stri
 // Returns the first threshold at which all the wires are seen, or else the one that showed the
 // most.
 pub fn find_eyes(speed: Speed, wires: WireSet, margin: Margin) -> Sighting {
+  claim result.seen & ~wires == 0
+
   // A healthy board shows up in the first few points of the wide grid. The fine grid can't step
   // over an eye that holds the margin, since that has room for half of the margin in both
   // directions.

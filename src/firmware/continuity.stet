@@ -18,6 +18,7 @@ pub fn Faults.has_dead_strobe(self, lane: Lane) -> Bool { @unstrobed & wires.who
 // late, lossy or noisy passes both.
 pub fn find_faults(bus: WireSet) -> Faults {
   claim Phy.run.calls.size == 2
+  claim result.unusable() & ~bus == 0
 
   // A wire of the bus is named exactly when it failed a steady pattern, and by which it failed.
   claim any probe(_, first) returned failed_ones {

@@ -1,5 +1,5 @@
 // The check that decides whether settings may be used, however they were found.
-import ./phy { Registers, StrobeDelay, Threshold, max_strobe_delay, max_threshold, probe }
+import ./phy { Phy, Registers, StrobeDelay, Threshold, max_strobe_delay, max_threshold, probe }
 import ./wires { WireSet, max_lanes }
 
 // A margin can be at most half of its register's range, since it's needed on both sides.
@@ -84,6 +84,9 @@ pub fn check_margins(settings: Registers, wires: WireSet, margin: Margin) {
   claim if succeeds {
     is_within_reach(settings, margin) and passed_with_margin(settings, wires, margin)
   }
+
+  // The chosen point comes last, so that the registers are left there.
+  claim if succeeds { last Phy.load(loaded) returned _ and loaded == settings }
 
   // Settings are refused only for a test that a wire failed, or one that can't be run.
   claim if fails {

@@ -23,6 +23,14 @@ pub data Training {
 
 pub fn train(bus: WireSet, margin: Margin) -> Training uses Phy {
   claim if result.outcome is :accepted(tuning) { passed_with_margin(tuning.settings, bus, margin) }
+  claim if result.outcome is :accepted(tuning) {
+    last Phy.load(loaded) returned _ and loaded == tuning.settings
+  }
+
+  claim any find_faults(searched) returned found { searched == bus and found == result.faults }
+
+  // A speed is accepted only on a board that has no dead wire.
+  claim if result.outcome is :accepted(_) { result.faults.unusable() == 0 }
 
   faults = find_faults(bus)
   known = survey(:mt1600, bus & ~faults.unusable(), margin)

@@ -32,6 +32,8 @@ pub type Rejection =
 
 // Finds the wires' eyes, starting from no knowledge of the board. It leaves out any that has none.
 pub fn survey(speed: Speed, wires: WireSet, margin: Margin) -> Survey {
+  claim result.wires & ~wires == 0
+
   sighting = coarse.find_eyes(speed, wires, margin)
   start = Registers { speed, threshold: sighting.threshold }
   timing = edges.timing_windows(start, sighting.seen, sighting.phases)
