@@ -6,11 +6,58 @@ import ./phy {
 }
 import ./wires { Lane, WireSet, first_wire, has, max_lanes, max_wires, only, wires_per_lane }
 
+// Whether each wire has the margin inside its window, and each strobe has room to test that.
+spec fn has_margin(settings: Registers, wires: WireSet, windows: Windows, margin: Taps) -> Bool {
+  (every lane in 0..8 { margin <= settings.strobe_delays[lane] <= 255 - margin })
+    and every wire in 0..64 {
+      phase = settings.strobe_delays[wire / 8] - settings.wire_delays[wire]
+      if has(wires, wire) {
+        windows[wire].low + margin <= phase <= windows[wire].high - margin
+      }
+    }
+}
+
+// Whether, with this strobe delay, each wire of a lane has a delay of its own that gives the
+// margin.
+spec fn suits_lane(
+  strobe: Int,
+  windows: Windows,
+  wires: WireSet,
+  lane: Lane,
+  margin: Taps,
+) -> Bool {
+  margin <= strobe <= 255 - margin and every wire in 8 * lane..8 * lane + 8 {
+    if has(wires, wire) {
+      max(windows[wire].low + margin, strobe - 31) <= min(windows[wire].high - margin, strobe)
+    }
+  }
+}
+
 // A wire can be sampled from `max_wire_delay` taps before its strobe's delay, up to that delay.
 fn strobe_delay(windows: Windows, wires: WireSet, lane: Lane, margin: Taps) -> StrobeDelay {
+  claim every other: StrobeDelay {
+    if suits_lane(other, windows, wires, lane, margin) {
+      suits_lane(result, windows, wires, lane, margin)
+    }
+  }
+
   var first_middle: Phase = max_phase, last_middle: Phase = min_phase
   var first_close: Phase = max_phase, last_open: Phase = min_phase
   for wire in first_wire(lane)..first_wire(lane) + wires_per_lane {
+    invariant every done in first_wire(lane)..wire {
+      if has(wires, done) {
+        first_middle <= windows[done].middle() <= last_middle
+          and windows[done].low <= last_open
+          and first_close <= windows[done].high
+      }
+    }
+
+    invariant every other: StrobeDelay {
+      if suits_lane(other, windows, wires, lane, margin) {
+        last_open + margin <= other <= first_close - margin + max_wire_delay
+      }
+    }
+
     if not has(wires, wire) { continue }
     window = windows[wire]
     first_middle = min(first_middle, window.middle())
@@ -33,12 +80,40 @@ fn strobe_delay(windows: Windows, wires: WireSet, lane: Lane, margin: Taps) -> S
 
 // Returns `settings` with the delays that best fit these windows.
 pub fn align(settings: Registers, wires: WireSet, windows: Windows, margin: Taps) -> Registers {
+  // If any delays at all would give every wire the margin, these do.
+  claim every other: Registers {
+    if has_margin(other, wires, windows, margin) { has_margin(result, wires, windows, margin) }
+  }
+
   var aligned = settings
   for lane in 0..max_lanes {
+    invariant every other: Registers {
+      if has_margin(other, wires, windows, margin) {
+        every done in 0..lane {
+          suits_lane(aligned.strobe_delays[done], windows, wires, done, margin)
+        }
+      }
+    }
+
+    prove every other: Registers {
+      if has_margin(other, wires, windows, margin) {
+        suits_lane(other.strobe_delays[lane], windows, wires, lane, margin)
+      }
+    }
+
     aligned.strobe_delays[lane] = strobe_delay(windows, wires, lane, margin)
   }
 
-  for wire in 0..max_wires { aligned.aim(wire, windows[wire].middle()) }
+  spec strobes = aligned.strobe_delays
+  for wire in 0..max_wires {
+    invariant aligned.strobe_delays == strobes
+    invariant every done in 0..wire {
+      aligned.wire_delays[done] == (strobes[done / 8] - windows[done].middle()).clamp(0, 31)
+    }
+
+    aligned.aim(wire, windows[wire].middle())
+  }
+
   aligned
 }
 
