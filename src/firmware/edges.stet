@@ -101,6 +101,9 @@ fn next_test(settings: Registers, brackets: Brackets, leader: Wire) -> Registers
 fn bisect_phases(settings: Registers, take brackets: Brackets) -> Brackets {
   for leader in 0..max_wires {
     while brackets[leader].is_open() {
+      // Whatever the answer is, it halves the leader's bracket.
+      decreases brackets[leader].gap()
+
       registers = next_test(settings, brackets, leader)
       failed = probe(registers, :stress)
       for wire in 0..max_wires {
@@ -163,6 +166,9 @@ fn bisect_thresholds(settings: Registers, wires: WireSet, start: Bracket) -> Bra
 
     while brackets[leader].is_open() {
       invariant every bracket in brackets { bracket.is_of_thresholds() }
+
+      // Whatever the answer is, it halves the leader's bracket.
+      decreases brackets[leader].gap()
 
       threshold = Threshold(brackets[leader].middle())
       failed = probe(Registers { ..settings, threshold }, :stress)
