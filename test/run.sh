@@ -20,6 +20,20 @@ expect_text() {
 
 boards=$(dirname "$0")/../boards
 
+# The first boot trains all 64 wires, and the second only checks what it saved.
+expect_exit 0 "$PROGRAM" "$boards/full.json" --settings saved
+expect_text out 'Accepted 4800 MT/s after 114 pattern tests.'
+[ "$(grep -c '^ DQ' out)" = 64 ]
+expect_exit 0 "$PROGRAM" "$boards/full.json" --settings saved --seed 2
+expect_text out 'Accepted the saved settings for 4800 MT/s after 5 pattern tests.'
+
+# This is about the longest search there is. The eyes run off the delay lines, so each speed is
+# searched afresh, and with no margin the grid has to try every point.
+sed 's/"strobe_mm": [0-9]*/"strobe_mm": 130/; s/"jitter_ps": [0-9]*/"jitter_ps": 190/' \
+  "$boards/full.json" > harsh.json
+expect_exit 0 "$PROGRAM" harsh.json --time-margin 0 --voltage-margin 0
+expect_text out 'no passing region was found'
+
 expect_exit 1 "$PROGRAM" "$boards/broken.json"
 expect_text out 'Dead wire: DQ5 is stuck low.'
 
