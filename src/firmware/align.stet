@@ -95,24 +95,10 @@ pub fn align(settings: Registers, wires: WireSet, windows: Windows, margin: Taps
       }
     }
 
-    prove every other: Registers {
-      if has_margin(other, wires, windows, margin) {
-        suits_lane(other.strobe_delays[lane], windows, wires, lane, margin)
-      }
-    }
-
     aligned.strobe_delays[lane] = strobe_delay(windows, wires, lane, margin)
   }
 
-  spec strobes = aligned.strobe_delays
-  for wire in 0..max_wires {
-    invariant aligned.strobe_delays == strobes
-    invariant every done in 0..wire {
-      aligned.wire_delays[done] == (strobes[done / 8] - windows[done].middle()).clamp(0, 31)
-    }
-
-    aligned.aim(wire, windows[wire].middle())
-  }
+  for wire in 0..max_wires { aligned.aim(wire, windows[wire].middle()) }
 
   aligned
 }

@@ -29,8 +29,8 @@ pub fn boot(saved: Registers?, bus: WireSet, margin: Margin) -> Boot uses Phy {
 
   claim if result is :restored(settings) { saved == settings and Phy.run.calls.size <= 5 }
 
-  // It finishes whatever the board answers, and needs no heap, since there's no memory to put one
-  // in.
+  // It finishes whatever the board answers. It can't use a heap, since memory doesn't work yet.
+  // The exception is for the simulated board's count of tests, which isn't part of the firmware.
   claim terminates
   claim never panics except [simulator.Simulator.run]
   claim never allocates

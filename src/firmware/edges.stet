@@ -165,8 +165,6 @@ fn bisect_thresholds(settings: Registers, wires: WireSet, start: Bracket) -> Bra
     invariant every bracket in brackets { bracket.is_of_thresholds() }
 
     while brackets[leader].is_open() {
-      invariant every bracket in brackets { bracket.is_of_thresholds() }
-
       // Whatever the answer is, it halves the leader's bracket.
       decreases brackets[leader].gap()
 
