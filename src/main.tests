@@ -152,3 +152,18 @@ test "two boots that save at once leave the settings of one of them" with scenar
     )
   })
 }
+
+test "a board with nothing alive has no diagram" with scenarios {
+  with_boards(() => {
+    write_file("dead.json", small.replace("]\n}", `], "dead_strobes": [0]}`))
+    expect run_command("dead.json") == CommandResult {
+      exit_code: 1,
+      stdout: """
+        Dead wire: strobe DQS0, so DQ0-DQ7 can't be tested.
+
+        No speed was accepted after 2 pattern tests.
+
+        """,
+    }
+  })
+}

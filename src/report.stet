@@ -123,3 +123,11 @@ test wire_names {
   0b111_0001            => "DQ0, DQ4-DQ6"
   0xc000_0000_0000_0180 => "DQ7-DQ8, DQ62-DQ63"
 }
+
+test rejection_text {
+  :no_eye(0b110)                        => "no passing region was found for DQ1-DQ2"
+  :no_shared_threshold                  => "no threshold was found at which every wire passes"
+  :failed_check(:out_of_reach)          => "the margin runs off the end of a register"
+  :failed_check(:failed(:higher, 0b1))  => "DQ0 failed at the high voltage margin"
+  :failed_check(:failed(:chosen, 0b10)) => "DQ1 failed at the chosen setting"
+}

@@ -53,3 +53,10 @@ test "voltage edges are found exactly, for each wire and for all together" (
       == eyes.map(eye => eye.thresholds)
   }
 }
+
+test "cutting a window at its far end leaves nothing" {
+  window = Window { low: 10, high: 20 }
+  expect window.above(19) == Window { low: 20, high: 20 } and window.above(20) is none
+  expect window.below(11) == Window { low: 10, high: 10 } and window.below(10) is none
+  expect window.above(3) == window and window.below(30) == window
+}
