@@ -17,3 +17,22 @@
 5. Training finishes, whatever the board does.
 6. The trainer learns about the board only by setting registers and running patterns.
 7. A board isn't left at a slower speed than it can comfortably run at.
+
+## Other rules
+- A margin is rounded up to whole taps and threshold steps. One that the registers can't reach
+  counts as not met. In time, it's tested by moving the strobes.
+- "Comfortably" in rule 7 means with a tap and a step to spare in the worst noise. The search is a
+  sample of a noisy board, so an unlucky run may still settle for the next speed down.
+- A broken wire is described as stuck low or high. A dead strobe hides any faults of its lane's data
+  wires, which are reported as untested.
+- A wire that passes the steady patterns, but has no passing region at the slowest speed, isn't
+  called dead. It's named and left out, and as with a dead wire, no speed is accepted.
+- A rejected speed names the wires that failed the first test to rule it out. Others may be short too.
+- If no speed passes, the diagram shows the timing at the slowest speed, without voltage.
+- Saved settings that pass are kept, even if the board could now go faster, and no diagram is drawn.
+- A boot that accepts no speed leaves the settings file as it was.
+- Any file named by `--settings` that doesn't hold settings counts as damaged and is replaced, except
+  the board's own file, which is refused.
+- If a strobe and its wires differ by more than about 50 mm, their passing regions run off the end of
+  the delay lines. Each speed is then searched afresh, which can take thousands of tests, and more
+  for a smaller margin.
