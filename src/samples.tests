@@ -1,5 +1,4 @@
 // Boards for the other tests to use.
-import arrays
 import random
 import ./board { Board, LaneLayout }
 import ./firmware/wires { LaneCount }
@@ -20,12 +19,10 @@ pub fn random_board(edit rng: random.Rng, lanes: LaneCount) -> Board {
     spread_mm = rng.float() * if extreme == 1 { 70.0 } else { 25.0 }
     mismatch_mm = (rng.float() - 0.5) * if extreme == 2 { 240.0 } else { 30.0 }
     noisiness = if extreme == 3 { 7.0 } else { 1.0 }
-    lane = LaneLayout {
-      strobe_mm: max(shortest_mm + mismatch_mm, 0.0),
-      wires_mm: arrays.filled_by(_ => shortest_mm + rng.float() * spread_mm),
-      jitter_ps: rng.float() * 40.0 * noisiness,
-      noise_mv: rng.float() * 70.0 * noisiness,
-    }
+    lane.strobe_mm = max(shortest_mm + mismatch_mm, 0.0)
+    for edit length in lane.wires_mm { length = shortest_mm + rng.float() * spread_mm }
+    lane.jitter_ps = rng.float() * 40.0 * noisiness
+    lane.noise_mv = rng.float() * 70.0 * noisiness
   }
 
   board

@@ -2,7 +2,6 @@
 //
 // One pattern tests every wire, so all the wires' searches run at once, and each takes what it can
 // learn from every test. A bus of 64 wires then needs hardly more tests than one wire does.
-import arrays
 import ./phy {
   Phase, Registers, StrobeDelay, Threshold, max_phase, max_strobe_delay, max_threshold,
   max_wire_delay, min_phase, probe,
@@ -63,7 +62,12 @@ fn brackets_for(wires: WireSet, bracket: fn(Wire) -> Bracket) -> Brackets {
 }
 
 fn windows_between(lows: Brackets, highs: Brackets) -> Windows {
-  arrays.filled_by(wire => Window { low: lows[wire].passing, high: highs[wire].passing })
+  var windows = [Window { low: 0, high: 0 }; max_wires]
+  for wire in 0..max_wires {
+    windows[wire] = Window { low: lows[wire].passing, high: highs[wire].passing }
+  }
+
+  windows
 }
 
 // Returns the strobe delay from which a lane's wires can best reach the middles of their brackets.

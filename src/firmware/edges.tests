@@ -14,7 +14,8 @@ test "each wire's timing edges are found exactly, however far apart the eyes are
   wires: WireSet,
 ) {
   var rng = random.new(seed)
-  passing: [Phase; 64] = arrays.filled_by(_ => Phase(rng.between(-31, 255)))
+  var passing: [Phase; 64] = [0; 64]
+  for edit phase in passing { phase = rng.between(-31, 255) }
   eyes = passing.map(phase => eye_around(edit rng, phase))
   found = with Phy = RectangleBoard { eyes } { timing_windows(Registers {}, wires, passing) }
   for wire, eye in eyes {

@@ -61,6 +61,12 @@ pub fn Registers.phase(self, wire: Wire) -> Phase {
   @strobe_delays[lane_of(wire)] - @wire_delays[wire]
 }
 
+pub fn Registers.phases(self) -> [Phase; max_wires] {
+  var phases: [Phase; max_wires] = [0; max_wires]
+  for wire in 0..max_wires { phases[wire] = @phase(wire) }
+  phases
+}
+
 // Brings a wire as near to this phase as its own delay line can, and leaves its strobe alone.
 pub fn Registers.aim(edit self, wire: Wire, phase: Phase) {
   @wire_delays[wire] = (@strobe_delays[lane_of(wire)] - phase).clamp(0, max_wire_delay)

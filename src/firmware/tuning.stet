@@ -1,10 +1,9 @@
 // Finds the best settings for one speed, or the reason that there are none.
-import arrays
 import ./align { align, short_of_margin }
 import ./coarse
 import ./edges { VoltageWindow, Window, Windows }
 import ./margin { Margin, Shortfall, check_margins, failures_at, passed_with_margin }
-import ./phy { Phase, Registers, Speed, Threshold, max_phase, min_phase }
+import ./phy { Registers, Speed, Threshold, max_phase, min_phase }
 import ./wires { WireSet, has, max_wires }
 
 // New settings are checked more often than saved ones, so that few get through on lucky noise and
@@ -64,9 +63,10 @@ fn starting_point(known: Survey, speed: Speed, margin: Margin) -> Registers {
   }
 
   lost_taps = Int(known.settings.speed.bit_taps()) - speed.bit_taps()
-  expected = arrays.map(known.timing, window => {
-    Window { ..window, high: (window.high - lost_taps).clamp(min_phase, max_phase) }
-  })
+  var expected = known.timing
+  for edit window in expected {
+    window.high = (window.high - lost_taps).clamp(min_phase, max_phase)
+  }
 
   align(Registers { ..known.settings, speed }, known.wires, expected, margin.taps)
 }
@@ -87,8 +87,7 @@ fn measure(start: Registers, wires: WireSet, margin: Margin) -> Measurements {
   settings = Registers { ..start, threshold: Threshold(thresholds.middle()) }
 
   reject_if_hopeless(settings, wires, margin) catch Shortfall(e) { fail Rejection.failed_check(e) }
-  timing = edges.timing_windows(settings, wires, arrays.filled_by(wire => settings.phase(wire)))
-  Measurements { thresholds, timing }
+  Measurements { thresholds, timing: edges.timing_windows(settings, wires, settings.phases()) }
 }
 
 fn Measurements.center(self, speed: Speed, wires: WireSet, margin: Margin) -> Registers {

@@ -1,4 +1,4 @@
-import ./phy { Pattern, Phy }
+import ./phy { Pattern, Phase, Phy }
 import ./rectangles { Rectangle, RectangleBoard }
 
 const required = Margin { taps: 6, steps: 5 }
