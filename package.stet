@@ -5,3 +5,7 @@ limits src/main.stet
   may read $1
   may edit $--settings
   only src/main may use files
+
+// The firmware can import nothing else of this program's, such as the board or the simulator. With
+// no grants, it can't use a file, a setting, a clock or any port but its own.
+folder src/firmware restricted

@@ -1,6 +1,6 @@
 // The description of a simulated board, which is read from a JSON file. The firmware never sees it.
 import json { Json }
-import ./firmware/wires { Lane, LaneCount, Wire, max_lanes, wires_per_lane }
+import firmware/wires { Lane, LaneCount, Wire, max_lanes, wires_per_lane }
 
 type Amount = F64 where it >= 0.0, "can't be negative"
 

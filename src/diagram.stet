@@ -1,10 +1,8 @@
 // Draws each wire's margins as a bar, with the chosen setting in the middle.
-import ./firmware/edges { Window, Windows }
-import ./firmware/margin { Margin }
-import ./firmware/phy { Registers, max_phase, max_threshold, min_phase, tap_ps, threshold_step_mv }
-import ./firmware/wires {
-  WireSet, first_wire, has, max_lanes, max_wires, whole_lane, wires_per_lane,
-}
+import firmware/edges { Window, Windows }
+import firmware/margin { Margin }
+import firmware/phy { Registers, max_phase, max_threshold, min_phase, tap_ps, threshold_step_mv }
+import firmware/wires { WireSet, first_wire, has, max_lanes, max_wires, whole_lane, wires_per_lane }
 
 const columns_per_side = 12
 const figure_width = 4

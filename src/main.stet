@@ -4,11 +4,11 @@
 import cli
 import io
 import system { unquoted_line }
+import firmware/boot { boot }
+import firmware/margin { Margin }
+import firmware/phy { Phy, Registers, tap_ps, threshold_step_mv }
+import firmware/wires
 import ./board { Board }
-import ./firmware/boot { boot }
-import ./firmware/margin { Margin }
-import ./firmware/phy { Phy, Registers, tap_ps, threshold_step_mv }
-import ./firmware/wires
 import ./report
 import ./saved
 import ./simulator { Simulator }
@@ -51,6 +51,9 @@ claim never uses files except [io.read, io.is_same_file, io.save]
 
 // The other claims speak of tests by way of `probe`, so nothing may go around it.
 claim never uses Phy.run except [phy.probe]
+
+// The firmware learns of the board by setting registers and running patterns, and in no other way.
+claim never uses Phy except [Phy.load, Phy.run]
 
 const exit_no_speed: u8 = 1
 const exit_bad_input: u8 = 2

@@ -1,9 +1,9 @@
 // What the trainer should find, worked out by looking at the simulated eyes and trying every
 // setting. It shares no code with the firmware's search.
+import firmware/edges { Window }
+import firmware/margin { Margin }
+import firmware/phy { Phase, Registers, Speed, Threshold }
 import ./board { Board }
-import ./firmware/edges { Window }
-import ./firmware/margin { Margin }
-import ./firmware/phy { Phase, Registers, Speed, Threshold }
 import ./simulator { Eye, Noise, least_noise }
 
 const worst = Noise { jitter: 1.0, voltage: 1.0 }

@@ -1,13 +1,13 @@
 // Puts the firmware's results into words. Data wires are named DQ0 to DQ63, and strobes DQS0 to
 // DQS7.
+import firmware/boot { Boot }
+import firmware/continuity { Faults }
+import firmware/margin { Margin, Point, Shortfall }
+import firmware/phy { Speed }
+import firmware/training { Training }
+import firmware/tuning { Rejection }
+import firmware/wires { WireSet, has, max_lanes, max_wires, whole_lane }
 import ./diagram
-import ./firmware/boot { Boot }
-import ./firmware/continuity { Faults }
-import ./firmware/margin { Margin, Point, Shortfall }
-import ./firmware/phy { Speed }
-import ./firmware/training { Training }
-import ./firmware/tuning { Rejection }
-import ./firmware/wires { WireSet, has, max_lanes, max_wires, whole_lane }
 
 // Neighbors are joined, as in "DQ0, DQ4-DQ6".
 fn wire_names(set: WireSet) -> Text {

@@ -1,7 +1,7 @@
 // Boards for the other tests to use.
 import random
+import firmware/wires { LaneCount }
 import ./board { Board, LaneLayout }
-import ./firmware/wires { LaneCount }
 
 // Every wire and strobe is 50 mm long.
 pub fn even_board(lanes: LaneCount, jitter_ps: F64 = 0.0, noise_mv: F64 = 0.0) -> Board {

@@ -4,7 +4,7 @@
 // a slower speed.
 import bytes
 import crc { crc32 }
-import ./firmware/phy { Registers }
+import firmware/phy { Registers }
 
 const checksum_size = 4
 

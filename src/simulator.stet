@@ -4,9 +4,9 @@
 // lowers the high level, which moves the best threshold down, and it smears the edges. Each test
 // then draws fresh noise for each wire, so a point near the rim of an eye passes only sometimes.
 import random
+import firmware/phy { Pattern, Phase, Phy, Registers, Speed, Threshold }
+import firmware/wires { Wire, WireSet, lane_of, wires_per_lane }
 import ./board { Board }
-import ./firmware/phy { Pattern, Phase, Phy, Registers, Speed, Threshold }
-import ./firmware/wires { Wire, WireSet, lane_of, wires_per_lane }
 
 const flight_ps_per_mm = 6.7
 const shortest_edge_ps = 40.0

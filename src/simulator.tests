@@ -1,4 +1,4 @@
-import ./firmware/phy { probe }
+import firmware/phy { probe }
 import ./samples { even_board }
 
 // Returns the strobe delays at which a wire of the first lane passes.

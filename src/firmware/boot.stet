@@ -1,4 +1,6 @@
 // What the firmware does at each boot: check any saved settings, and train only if it has to.
+pub module
+
 import ./margin { Margin, Shortfall, check_margins, passed_with_margin }
 import ./phy { Phy, Registers }
 import ./training { Training, train }

@@ -1,4 +1,6 @@
 // Finds the dead wires with two tests, before any timing is known.
+pub module
+
 import ./phy { Phy, Registers, max_threshold, probe }
 import ./wires { Lane, WireSet, has }
 
@@ -16,7 +18,7 @@ pub fn Faults.has_dead_strobe(self, lane: Lane) -> Bool { @unstrobed & wires.who
 
 // Each steady pattern is read with the threshold as far from it as it goes, so a wire that's only
 // late, lossy or noisy passes both.
-pub fn find_faults(bus: WireSet) -> Faults {
+pub fn find_faults(bus: WireSet) -> Faults uses Phy {
   claim Phy.run.calls.size == 2
   claim result.unusable() & ~bus == 0
 

@@ -2,6 +2,8 @@
 //
 // One pattern tests every wire, so all the wires' searches run at once, and each takes what it can
 // learn from every test. A bus of 64 wires then needs hardly more tests than one wire does.
+pub module
+
 import ./phy {
   Phase, Registers, StrobeDelay, Threshold, max_phase, max_strobe_delay, max_threshold,
   max_wire_delay, min_phase, probe,
@@ -121,7 +123,8 @@ fn bisect_phases(settings: Registers, take brackets: Brackets) -> Brackets {
 
 // Finds each wire's window of phases, at the speed and threshold of `settings`. Each wire has
 // passed there at its phase in `passing`.
-pub fn timing_windows(settings: Registers, wires: WireSet, passing: [Phase; max_wires]) -> Windows {
+pub fn timing_windows(settings: Registers, wires: WireSet, passing: [Phase; max_wires]) -> Windows
+    uses phy.Phy {
   // A point that's more than a bit away from a passing one is known to fail, without a test.
   too_far = Int(settings.speed.bit_taps()) + 1
   early = bisect_phases(settings, brackets_for(wires, wire => {
@@ -154,7 +157,7 @@ fn bisect_shared_threshold(settings: Registers, wires: WireSet, failing: Bound) 
 }
 
 // Finds the thresholds at which all the wires pass together. They've passed with `settings`.
-pub fn shared_voltage_window(settings: Registers, wires: WireSet) -> VoltageWindow {
+pub fn shared_voltage_window(settings: Registers, wires: WireSet) -> VoltageWindow uses phy.Phy {
   Window {
     low: bisect_shared_threshold(settings, wires, -1),
     high: bisect_shared_threshold(settings, wires, max_threshold + 1),
@@ -183,7 +186,8 @@ fn bisect_thresholds(settings: Registers, wires: WireSet, start: Bracket) -> Bra
 
 // Finds each wire's own window of thresholds, at the delays of `settings`. All the wires have
 // passed there at both ends of `passing`.
-pub fn voltage_windows(settings: Registers, wires: WireSet, passing: VoltageWindow) -> Windows {
+pub fn voltage_windows(settings: Registers, wires: WireSet, passing: VoltageWindow) -> Windows
+    uses phy.Phy {
   lows = bisect_thresholds(settings, wires, Bracket { passing: passing.low, failing: -1 })
   highs = bisect_thresholds(settings, wires, Bracket {
     passing: passing.high,

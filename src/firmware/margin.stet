@@ -1,4 +1,6 @@
 // The check that decides whether settings may be used, however they were found.
+pub module
+
 import ./phy { Phy, Registers, StrobeDelay, Threshold, max_strobe_delay, max_threshold, probe }
 import ./wires { WireSet, max_lanes }
 
@@ -68,7 +70,8 @@ fn moved(settings: Registers, taps: Int, steps: Int) -> Registers? {
 }
 
 // Runs one test, and returns the wires that failed it.
-pub fn failures_at(settings: Registers, margin: Margin, point: Point) -> WireSet {
+pub fn failures_at(settings: Registers, margin: Margin, point: Point) -> WireSet fails Shortfall
+    uses Phy {
   registers = moved(settings, point.time.sign() * margin.taps, point.voltage.sign() * margin.steps)
     else fail Shortfall.out_of_reach
   probe(registers, :stress)
@@ -80,7 +83,7 @@ fn check_point(settings: Registers, wires: WireSet, margin: Margin, point: Point
 }
 
 // Fails at the first point that a wire doesn't pass.
-pub fn check_margins(settings: Registers, wires: WireSet, margin: Margin) {
+pub fn check_margins(settings: Registers, wires: WireSet, margin: Margin) fails Shortfall uses Phy {
   claim if succeeds {
     is_within_reach(settings, margin) and passed_with_margin(settings, wires, margin)
   }

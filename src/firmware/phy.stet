@@ -4,6 +4,8 @@
 // arrives, so delaying the strobe samples later in the bit, and delaying the wire samples earlier.
 // The difference between the two is the wire's phase. The sample is then compared with a threshold
 // voltage that all wires share. The phases and thresholds at which a wire passes are its eye.
+pub module
+
 import bytes { Bytes }
 import ./wires { Wire, WireSet, lane_of, max_lanes, max_wires }
 
@@ -88,7 +90,7 @@ pub port Phy {
 }
 
 // Runs one pattern test with these registers, and returns the wires that failed it.
-pub fn probe(registers: Registers, pattern: Pattern) -> WireSet {
+pub fn probe(registers: Registers, pattern: Pattern) -> WireSet uses Phy {
   // There's one test, of the pattern and the registers that were asked for, and this is its answer.
   claim Phy.run.calls.size == 1
   claim before Phy.run(sent) {

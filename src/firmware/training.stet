@@ -1,4 +1,6 @@
 // Trains a board from nothing, at the fastest speed that its wires allow.
+pub module
+
 import ./continuity { Faults, find_faults }
 import ./margin { Margin, passed_with_margin }
 import ./phy { Phy, Speed }

@@ -1,4 +1,6 @@
 // Finds the best settings for one speed, or the reason that there are none.
+pub module
+
 import ./align { align, short_of_margin }
 import ./coarse
 import ./edges { VoltageWindow, Window, Windows }
@@ -30,7 +32,7 @@ pub type Rejection =
   | failed_check(Shortfall)
 
 // Finds the wires' eyes, starting from no knowledge of the board. It leaves out any that has none.
-pub fn survey(speed: Speed, wires: WireSet, margin: Margin) -> Survey {
+pub fn survey(speed: Speed, wires: WireSet, margin: Margin) -> Survey uses phy.Phy {
   claim result.wires & ~wires == 0
 
   sighting = coarse.find_eyes(speed, wires, margin)
@@ -139,7 +141,7 @@ fn confirm(settings: Registers, wires: WireSet, margin: Margin) -> VoltageWindow
 }
 
 // Tunes the wires of an earlier survey for this speed.
-pub fn tune(known: Survey, speed: Speed, margin: Margin) -> Tuning {
+pub fn tune(known: Survey, speed: Speed, margin: Margin) -> Tuning fails Rejection uses phy.Phy {
   claim if succeeds { passed_with_margin(result.settings, known.wires, margin) }
 
   wires = known.wires

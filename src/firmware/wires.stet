@@ -1,4 +1,5 @@
 // The wires of the bus. Data wires come in lanes of eight, and each lane shares one strobe.
+pub module
 
 pub const max_lanes = 8
 pub const wires_per_lane = 8

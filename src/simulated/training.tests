@@ -1,12 +1,13 @@
 import random
+import firmware/continuity { Faults }
+import firmware/margin { Margin, Steps, Taps }
+import firmware/phy { Pattern, Phy, Registers, Speed }
+import firmware/training { Training, train }
+import firmware/wires { LaneCount, WireSet, only, whole_bus }
 import /src/board { Board }
 import /src/oracle
 import /src/samples { even_board, random_board }
 import /src/simulator { Simulator }
-import ./continuity { Faults }
-import ./margin { Steps, Taps }
-import ./phy { Pattern, Registers }
-import ./wires { LaneCount, only, whole_bus }
 
 const usual = Margin { taps: 6, steps: 4 }
 

@@ -1,7 +1,10 @@
+import firmware/boot { Boot, boot }
+import firmware/margin { Margin }
+import firmware/phy { Phy, Registers }
+import firmware/wires { only }
 import /src/board { Board }
 import /src/samples { even_board }
 import /src/simulator { Simulator }
-import ./wires { only }
 
 const usual = Margin { taps: 6, steps: 4 }
 

@@ -1,7 +1,9 @@
+import firmware/continuity { Faults, find_faults }
+import firmware/phy { Phy }
+import firmware/wires { Wire, only, whole_bus, whole_lane }
 import /src/board { Board }
 import /src/samples { even_board }
 import /src/simulator { Simulator }
-import ./wires { Wire, only, whole_bus, whole_lane }
 
 fn faults_of(board: Board, seed: u64 = 1) -> Faults {
   with Phy = Simulator(board, seed) { find_faults(whole_bus(board.lane_count())) }
