@@ -27,3 +27,17 @@ pub fn random_board(edit rng: random.Rng, lanes: LaneCount) -> Board {
 
   board
 }
+
+// A board like those in boards/. The wires of a lane differ in length by up to `spread_mm`.
+pub fn skewed_board(edit rng: random.Rng, lanes: LaneCount, spread_mm: F64 = 20.0) -> Board {
+  var board = even_board(lanes)
+  for edit lane in board.lanes {
+    shortest_mm = 35.0 + rng.float() * 30.0
+    lane.strobe_mm = shortest_mm + rng.float() * spread_mm
+    for edit length in lane.wires_mm { length = shortest_mm + rng.float() * spread_mm }
+    lane.jitter_ps = 10.0 + rng.float() * 15.0
+    lane.noise_mv = 25.0 + rng.float() * 20.0
+  }
+
+  board
+}

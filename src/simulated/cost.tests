@@ -1,0 +1,77 @@
+// Holds training to the number of pattern tests that it takes today, with about 5% to spare.
+import random
+import firmware/margin { Margin }
+import firmware/phy { Phy }
+import firmware/training { train }
+import firmware/wires { whole_bus }
+import /src/board { Board }
+import /src/samples { skewed_board }
+import /src/simulator { Simulator }
+
+const usual = Margin { taps: 6, steps: 4 }
+const board_count = 30
+
+data Cost { mean: Int, most: Int }
+
+// The seeds are fixed, so the counts change only when the firmware or the simulator does.
+fn cost(margin: Margin, draw_board: fn(edit random.Rng) -> Board) -> Cost {
+  counts = List.filled_by(board_count, seed => {
+    var rng = random.new(seed)
+    board = draw_board(edit rng)
+    var simulator = Simulator(board, u64(seed))
+    _ = with Phy = edit simulator { train(whole_bus(board.lane_count()), margin) }
+    Int(simulator.tests_run)
+  })
+
+  Cost { mean: counts.sum() / board_count, most: counts.max() else panic("there are boards") }
+}
+
+fn Cost.expect_within(self, mean: Int, most: Int) {
+  expect @mean <= mean
+  expect @most <= most
+}
+
+test "a board with ordinary skew takes little over a hundred tests, however wide its bus is" {
+  (lanes, mean, most) = each((1, 107, 123), (2, 115, 133), (4, 120, 154), (8, 122, 154))
+  cost(usual, (edit rng) => skewed_board(edit rng, lanes)).expect_within(mean, most)
+}
+
+test "other margins take about as many" {
+  (taps, steps, mean, most) = each((0, 0, 165, 188), (2, 16, 114, 136), (16, 2, 143, 149))
+  cost(Margin { taps, steps }, (edit rng) => skewed_board(edit rng, 8)).expect_within(mean, most)
+}
+
+// Such wires can't all be tested at the middles of their brackets at once.
+test "wires that are further apart than their delay lines reach take three times as many" {
+  cost(usual, (edit rng) => skewed_board(edit rng, 8, spread_mm: 35.0)).expect_within(378, 518)
+}
+
+type Damage = stuck_wires | dead_strobe | long_wire | long_strobe
+
+fn damaged_board(edit rng: random.Rng, damage: Damage) -> Board {
+  var board = skewed_board(edit rng, 8)
+  lane = rng.below(8)
+  match damage {
+    :stuck_wires => {
+      board.stuck_low = [rng.below(32)]
+      board.stuck_high = [32 + rng.below(32)]
+    }
+    :dead_strobe => board.dead_strobes = [lane]
+    :long_wire => board.lanes[lane].wires_mm[rng.below(8)] += 250.0
+    :long_strobe => board.lanes[lane].strobe_mm += 70.0
+  }
+
+  board
+}
+
+test "a dead wire or strobe costs no more tests than a working one" {
+  damage = each(Damage.stuck_wires, :dead_strobe)
+  cost(usual, (edit rng) => damaged_board(edit rng, damage)).expect_within(122, 154)
+}
+
+// The whole grid is searched for a wire that's never seen, and an eye that's cut off by the end of
+// the delay lines is searched for at each speed.
+test "an eye that's out of reach, or partly so, takes about a thousand" {
+  (damage, mean, most) = each((Damage.long_wire, 957, 988), (Damage.long_strobe, 1292, 2092))
+  cost(usual, (edit rng) => damaged_board(edit rng, damage)).expect_within(mean, most)
+}
