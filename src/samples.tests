@@ -41,3 +41,12 @@ pub fn skewed_board(edit rng: random.Rng, lanes: LaneCount, spread_mm: F64 = 20.
 
   board
 }
+
+pub fn without_noise(take board: Board) -> Board {
+  for edit lane in board.lanes {
+    lane.jitter_ps = 0.0
+    lane.noise_mv = 0.0
+  }
+
+  board
+}

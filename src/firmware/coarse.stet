@@ -31,7 +31,13 @@ fn all_at(speed: Speed, threshold: Threshold, phase: Phase) -> Registers {
   }
 }
 
-fn sweep_phases(speed: Speed, threshold: Threshold, wires: WireSet, stride: Stride) -> Sighting {
+// Tries phases this far apart, until every wire has passed at one.
+pub fn sweep_phases(
+  speed: Speed,
+  threshold: Threshold,
+  wires: WireSet,
+  stride: Stride,
+) -> Sighting {
   claim result.seen & ~wires == 0
 
   var sighting = Sighting { threshold }

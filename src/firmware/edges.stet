@@ -20,6 +20,16 @@ pub type VoltageWindow = Window where 0 <= it.low <= max_threshold and 0 <= it.h
 
 pub fn Window.middle(self) -> Phase { (@low + @high).floor_div(2) }
 
+pub fn middles(windows: Windows) -> [Phase; max_wires] {
+  var phases: [Phase; max_wires] = [0; max_wires]
+  for wire, window in windows { phases[wire] = window.middle() }
+  phases
+}
+
+// Whether a window of phases runs off the end of the delay lines, so that its real middle isn't
+// known.
+pub fn Window.is_cut_off(self) -> Bool { @low == min_phase or @high == max_phase }
+
 // These return the part of a window that's beyond a point, or none if there isn't any.
 pub fn Window.above(self, point: Int) -> Window? {
   if point >= @high { none } else { Window { low: max(@low, point + 1), high: @high } }

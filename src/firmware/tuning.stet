@@ -5,8 +5,8 @@ import ./align { align, short_of_margin }
 import ./coarse
 import ./edges { VoltageWindow, Window, Windows }
 import ./margin { Margin, Shortfall, check_margins, failures_at, passed_with_margin }
-import ./phy { Registers, Speed, Threshold, max_phase, min_phase }
-import ./wires { WireSet, has, max_wires }
+import ./phy { Phase, Registers, Speed, Threshold, max_phase, min_phase }
+import ./wires { WireSet, has, max_wires, only }
 
 // New settings are checked more often than saved ones, so that few get through on lucky noise and
 // are then refused at the next boot.
@@ -23,7 +23,16 @@ pub data Survey { wires: WireSet, settings: Registers, timing: Windows }
 pub data Tuning { settings: Registers, timing: Windows, voltage: Windows }
 
 // What has been measured at one speed. The threshold is yet to be chosen.
-data Measurements { thresholds: VoltageWindow, timing: Windows }
+data Measurements {
+  thresholds: VoltageWindow,
+  timing: Windows,
+
+  // The phases at which each wire may have the voltage margin. They're measured only for a wire
+  // that has failed it away from the middle of its eye.
+  headroom: Windows = every_phase,
+}
+
+const every_phase: Windows = [Window { low: min_phase, high: max_phase }; max_wires]
 
 pub type Rejection =
   | no_eye(WireSet)
@@ -45,10 +54,9 @@ pub fn survey(speed: Speed, wires: WireSet, margin: Margin) -> Survey uses phy.P
   }
 }
 
-// Whether an eye runs off the end of the delay lines, so that its real middle isn't known.
 fn Survey.is_cut_off(self) -> Bool {
   for wire, window in @timing {
-    if has(@wires, wire) and (window.low == min_phase or window.high == max_phase) { return true }
+    if has(@wires, wire) and window.is_cut_off() { return true }
   }
 
   false
@@ -94,10 +102,69 @@ fn measure(start: Registers, wires: WireSet, margin: Margin) -> Measurements {
 
 fn Measurements.center(self, speed: Speed, wires: WireSet, margin: Margin) -> Registers {
   start = Registers { speed, threshold: Threshold(@thresholds.middle()) }
-  settings = align(start, wires, @timing, margin.taps)
-  short = short_of_margin(settings, wires, @timing, margin.taps)
+
+  // The headroom needs no timing margin, so it's widened by what `align` will keep clear.
+  var usable = @timing
+  for wire, headroom in @headroom {
+    usable[wire].low = max(usable[wire].low, headroom.low - margin.taps)
+    usable[wire].high = min(usable[wire].high, headroom.high + margin.taps)
+  }
+
+  settings = align(start, wires, usable, margin.taps)
+  short = short_of_margin(settings, wires, usable, margin.taps)
   if short != 0 { fail Rejection.too_narrow(short) }
   settings
+}
+
+// An eye is tallest at its middle, so a wire that fails the voltage margin elsewhere may pass once
+// it's moved. Returns the measurements with those wires' headroom, or none if moving can't help.
+fn Measurements.with_headroom(
+  self,
+  settings: Registers,
+  wires: WireSet,
+  margin: Margin,
+  shortfall: Shortfall,
+) -> Measurements? {
+  :failed(point, failed) = shortfall else return none
+  if point.voltage == 0 { return none }
+  threshold = try Threshold.of(settings.threshold + point.voltage.sign() * margin.steps)
+  failing = Registers { ..settings, threshold }
+  found = edges.timing_windows(failing, failed, try tallest_phases(failing, failed, @timing))
+
+  var refined = self
+  for wire, window in found {
+    if not has(failed, wire) { continue }
+    edit headroom = refined.headroom[wire]
+    headroom = Window { low: max(headroom.low, window.low), high: min(headroom.high, window.high) }
+  }
+
+  _ = refined.center(settings.speed, wires, margin) catch _ { return none }
+  refined
+}
+
+// Returns where these wires, which failed with `settings`, are likeliest to pass at its threshold.
+// Returns none if one of them can't.
+fn tallest_phases(settings: Registers, wires: WireSet, timing: Windows) -> [Phase; max_wires]? {
+  var cut_off: WireSet = 0
+  for wire, window in timing {
+    if not has(wires, wire) { continue }
+    if window.is_cut_off() {
+      cut_off |= only(wire)
+    } else if settings.phase(wire) == window.middle() {
+      return none
+    }
+  }
+
+  var phases = edges.middles(timing)
+  if cut_off == 0 { return phases }
+
+  sighting = coarse.sweep_phases(settings.speed, settings.threshold, cut_off, 1)
+  if sighting.seen != cut_off { return none }
+  for wire in 0..max_wires {
+    if has(cut_off, wire) { phases[wire] = sighting.phases[wire] }
+  }
+
+  phases
 }
 
 // Returns the measurements without the point that failed, or none if centering again can't help.
@@ -108,7 +175,7 @@ fn Measurements.corrected(
   shortfall: Shortfall,
 ) -> Measurements? {
   :failed(point, failed) = shortfall else return none
-  Measurements { thresholds, timing } = self
+  Measurements { thresholds, timing, .. } = self
   var corrected = self
   match point {
     :lower => corrected.thresholds = try thresholds.above(settings.threshold - margin.steps)
@@ -150,8 +217,9 @@ pub fn tune(known: Survey, speed: Speed, margin: Margin) -> Tuning fails Rejecti
     settings = measured.center(speed, wires, margin)
     passing = confirm(settings, wires, margin) catch shortfall {
       if corrections >= max_corrections { fail Rejection.failed_check(shortfall) }
-      measured =
-        measured.corrected(settings, margin, shortfall) else fail Rejection.failed_check(shortfall)
+      measured = measured.with_headroom(settings, wires, margin, shortfall)
+        else measured.corrected(settings, margin, shortfall)
+        else fail Rejection.failed_check(shortfall)
       corrections += 1
       continue
     }

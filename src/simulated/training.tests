@@ -23,17 +23,6 @@ fn Run.accepted_speed(self) -> Speed? {
   if @training.outcome is :accepted(tuning) { tuning.settings.speed } else { none }
 }
 
-// Noise makes the last tap or step a matter of luck, so the oracle is asked for one more of each.
-fn expect_no_faster_speed(board: Board, run: Run) {
-  next = if run.accepted_speed() is some(speed) { Int(speed) + 1 } else { 0 }
-  if Speed.all.get(next) is some(faster) {
-    expect not oracle.can_run(board, faster, Margin {
-      taps: usual.taps + 1,
-      steps: usual.steps + 1,
-    })
-  }
-}
-
 type SmallMargin = Int where 2 <= it <= 12
 
 test "accepted settings really have the margin, and are left in the registers" (
@@ -56,25 +45,6 @@ test "accepted settings really have the margin, and are left in the registers" (
       <= tuning.settings.threshold
       <= tuning.voltage[wire].high - steps
   }
-}
-
-// The seeds are fixed, since a search in noise can be unlucky, and this isn't promised of every
-// run.
-test "trying every setting finds no faster speed with room to spare" {
-  seed = each(0..60)
-  var rng = random.new(seed)
-  board = random_board(edit rng, 2)
-  expect_no_faster_speed(board, train_on(board, usual, u64(seed)))
-}
-
-test "an eye that runs off either end of the delay lines is still trained as fast as it can be" {
-  var board = even_board(2, jitter_ps: 10.0, noise_mv: 20.0)
-  (strobe_mm, wire_mm) = each((125.0, 60.0), (15.0, 130.0))
-  board.lanes[1].strobe_mm = strobe_mm
-  board.lanes[1].wires_mm = [wire_mm; 8]
-  run = train_on(board)
-  expect run.accepted_speed() is not none
-  expect_no_faster_speed(board, run)
 }
 
 test "without noise, the reported edges are the eye's own" (seed: u64) {

@@ -1,0 +1,83 @@
+// A board isn't left at a slower speed than it can comfortably run at.
+import random
+import firmware/margin { Margin }
+import firmware/phy { Phy, Speed }
+import firmware/training { train }
+import firmware/wires { whole_bus }
+import /src/board { Board, LaneLayout }
+import /src/oracle
+import /src/samples { even_board, random_board, without_noise }
+import /src/simulator { Simulator }
+
+const usual = Margin { taps: 6, steps: 4 }
+
+fn accepted_speed(board: Board, margin: Margin, seed: u64 = 1) -> Speed? {
+  training = with Phy = Simulator(board, seed) { train(whole_bus(board.lane_count()), margin) }
+  if training.outcome is :accepted(tuning) { tuning.settings.speed } else { none }
+}
+
+// Noise makes the last tap or step a matter of luck, so the oracle is asked for one more of each.
+fn expect_no_faster_speed(board: Board, margin: Margin, seed: u64 = 1) {
+  next = if accepted_speed(board, margin, seed) is some(speed) { Int(speed) + 1 } else { 0 }
+  if Speed.all.get(next) is some(faster) {
+    comfortable = Margin { taps: margin.taps + 1, steps: margin.steps + 1 }
+    expect not oracle.can_run(board, faster, comfortable)
+  }
+}
+
+// The seeds are fixed, since a search in noise can be unlucky, and this isn't promised of every
+// run.
+test "trying every setting finds no faster speed with room to spare" {
+  seed = each(0..60)
+  var rng = random.new(seed)
+  expect_no_faster_speed(random_board(edit rng, 2), usual, u64(seed))
+}
+
+test "nor does it for any width of bus and any margins, with noise or without" {
+  seed = each(0..160)
+  var rng = random.new(seed)
+  board = random_board(edit rng, 1 + seed % 8)
+  margin = Margin { taps: rng.below(31), steps: rng.below(26) }
+  expect_no_faster_speed(board, margin, u64(seed))
+  expect_no_faster_speed(without_noise(board), margin)
+}
+
+test "nor does it when the voltage margin is much the larger" {
+  (taps, steps) = each((0, 12), (2, 16), (0, 22))
+  for seed in 0..100 {
+    var rng = random.new(seed)
+    board = without_noise(random_board(edit rng, 1 + seed % 8))
+    expect_no_faster_speed(board, Margin { taps, steps })
+  }
+}
+
+test "an eye that runs off either end of the delay lines is still trained as fast as it can be" {
+  var board = even_board(2, jitter_ps: 10.0, noise_mv: 20.0)
+  (strobe_mm, wire_mm) = each((125.0, 60.0), (15.0, 130.0))
+  board.lanes[1].strobe_mm = strobe_mm
+  board.lanes[1].wires_mm = [wire_mm; 8]
+  expect accepted_speed(board, usual) is not none
+  expect_no_faster_speed(board, usual)
+}
+
+// Returns a lane without noise, in which half of the wires have each length.
+fn lane(strobe_mm: F64, short_mm: F64, long_mm: F64) -> LaneLayout {
+  var layout = LaneLayout { strobe_mm, wires_mm: [short_mm; 8], jitter_ps: 0.0, noise_mv: 0.0 }
+  for wire in 4..8 { layout.wires_mm[wire] = long_mm }
+  layout
+}
+
+// Each of these boards was once left at a slower speed.
+fn expect_speed(lanes: [LaneLayout], margin: Margin, speed: Speed) {
+  board = Board { lanes }
+  expect accepted_speed(board, margin) == speed
+  expect_no_faster_speed(board, margin)
+}
+
+test "a wire whose eye is cut off is moved to where it has the voltage margin" {
+  expect_speed([lane(189.0, 74.0, 74.0)], Margin { taps: 0, steps: 22 }, :mt2400)
+}
+
+test "wires that are too far apart to be centered share the voltage margin too" {
+  expect_speed([lane(44.0, 55.0, 94.0)], Margin { taps: 0, steps: 12 }, :mt4000)
+}
