@@ -90,26 +90,75 @@ fn reject_if_hopeless(settings: Registers, wires: WireSet, margin: Margin) {
   if both != 0 { fail Rejection.too_narrow(both) }
 }
 
-// The threshold comes first, since an eye is widest at its middle.
-fn measure(start: Registers, wires: WireSet, margin: Margin) -> Measurements {
-  passing = coarse.find_threshold(start, wires, margin) else fail Rejection.no_shared_threshold
-  thresholds = edges.shared_voltage_window(Registers { ..start, threshold: passing }, wires)
+// Finds the timing edges at the middle of these thresholds, where the wires pass with `start`.
+fn measure_within(
+  start: Registers,
+  thresholds: VoltageWindow,
+  wires: WireSet,
+  margin: Margin,
+) -> Measurements {
   settings = Registers { ..start, threshold: Threshold(thresholds.middle()) }
-
   reject_if_hopeless(settings, wires, margin) catch Shortfall(e) { fail Rejection.failed_check(e) }
   Measurements { thresholds, timing: edges.timing_windows(settings, wires, settings.phases()) }
 }
 
-fn Measurements.center(self, speed: Speed, wires: WireSet, margin: Margin) -> Registers {
-  start = Registers { speed, threshold: Threshold(@thresholds.middle()) }
+// Returns measurements a step from the middle threshold, if the wires have the timing margin there.
+fn measure_beside(
+  start: Registers,
+  thresholds: VoltageWindow,
+  wires: WireSet,
+  margin: Margin,
+) -> Measurements? {
+  for threshold in [thresholds.middle() + 1, thresholds.middle() - 1] {
+    (low, high) = (threshold - margin.steps, threshold + margin.steps)
+    if low < thresholds.low or high > thresholds.high { continue }
+    measured = measure_within(start, Window { low, high }, wires, margin) catch _ { continue }
+    if measured.fits(wires, margin) { return measured }
+  }
 
-  // The headroom needs no timing margin, so it's widened by what `align` will keep clear.
+  none
+}
+
+// The threshold comes first, since an eye is widest at its middle. But the narrowest eye's middle
+// needn't be that of the shared window, so a near miss is worth another look.
+fn measure(start: Registers, wires: WireSet, margin: Margin) -> Measurements {
+  passing = coarse.find_threshold(start, wires, margin) else fail Rejection.no_shared_threshold
+  thresholds = edges.shared_voltage_window(Registers { ..start, threshold: passing }, wires)
+
+  // A step is worth a tap only in an eye that's low for its width, as a lossy wire's is. It has to
+  // be worth twice that to a wire that's short on both sides.
+  height = thresholds.high - thresholds.low
+  measured = measure_within(start, thresholds, wires, margin) catch rejection {
+    if height > margin.taps + 1 { fail rejection }
+    return measure_beside(start, thresholds, wires, margin) else fail rejection
+  }
+
+  a_tap_less = Margin { ..margin, taps: max(margin.taps - 1, 0) }
+  is_near_miss = measured.fits(wires, a_tap_less) and not measured.fits(wires, margin)
+  if not is_near_miss or height > 2 * (margin.taps + 1) { return measured }
+  measure_beside(start, thresholds, wires, margin) else measured
+}
+
+// The headroom needs no timing margin, so it's widened by what `align` will keep clear.
+fn Measurements.usable_windows(self, margin: Margin) -> Windows {
   var usable = @timing
   for wire, headroom in @headroom {
     usable[wire].low = max(usable[wire].low, headroom.low - margin.taps)
     usable[wire].high = min(usable[wire].high, headroom.high + margin.taps)
   }
 
+  usable
+}
+
+// Whether some delays give every wire the margin, as far as is known.
+fn Measurements.fits(self, wires: WireSet, margin: Margin) -> Bool {
+  usable = @usable_windows(margin)
+  short_of_margin(align(Registers {}, wires, usable, margin.taps), wires, usable, margin.taps) == 0
+}
+
+fn Measurements.center(self, speed: Speed, wires: WireSet, margin: Margin) -> Registers {
+  start = Registers { speed, threshold: Threshold(@thresholds.middle()) }
+  usable = @usable_windows(margin)
   settings = align(start, wires, usable, margin.taps)
   short = short_of_margin(settings, wires, usable, margin.taps)
   if short != 0 { fail Rejection.too_narrow(short) }
@@ -138,8 +187,7 @@ fn Measurements.with_headroom(
     headroom = Window { low: max(headroom.low, window.low), high: min(headroom.high, window.high) }
   }
 
-  _ = refined.center(settings.speed, wires, margin) catch _ { return none }
-  refined
+  if refined.fits(wires, margin) { refined } else { none }
 }
 
 // Returns where these wires, which failed with `settings`, are likeliest to pass at its threshold.

@@ -42,8 +42,8 @@ test "nor does it for any width of bus and any margins, with noise or without" {
   expect_no_faster_speed(without_noise(board), margin)
 }
 
-test "nor does it when the voltage margin is much the larger" {
-  (taps, steps) = each((0, 12), (2, 16), (0, 22))
+test "nor does it when one margin is much larger than the other" {
+  (taps, steps) = each((0, 12), (2, 16), (0, 22), (12, 0), (25, 1))
   for seed in 0..100 {
     var rng = random.new(seed)
     board = without_noise(random_board(edit rng, 1 + seed % 8))
@@ -80,4 +80,8 @@ test "a wire whose eye is cut off is moved to where it has the voltage margin" {
 
 test "wires that are too far apart to be centered share the voltage margin too" {
   expect_speed([lane(44.0, 55.0, 94.0)], Margin { taps: 0, steps: 12 }, :mt4000)
+}
+
+test "a flat eye is also tried a step from the middle threshold" {
+  expect_speed([lane(113.0, 113.0, 175.0)], usual, :mt2400)
 }
