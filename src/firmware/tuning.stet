@@ -6,7 +6,7 @@ import ./coarse
 import ./edges { VoltageWindow, Window, Windows }
 import ./margin { Margin, Shortfall, check_margins, failures_at, passed_with_margin }
 import ./phy { Phase, Registers, Speed, Threshold, max_phase, min_phase }
-import ./wires { WireSet, has, max_wires, only }
+import ./wires { WireSet, has, lane_of, max_wires, only }
 
 // New settings are checked more often than saved ones, so that few get through on lucky noise and
 // are then refused at the next boot.
@@ -15,6 +15,10 @@ const confirmations = 3
 // Noise can put a measured edge a little too far out. A failed check shows where, so it's worth
 // centering again, but a speed that keeps failing is too marginal to keep.
 const max_corrections = 5
+
+// A survey takes the first threshold that works, which can misplace a lossy wire's edges. A timing
+// margin of more taps than this makes up for it.
+const survey_error = 2
 
 // The timing windows of `wires`, and settings that are centered in them as far as they can be.
 pub data Survey { wires: WireSet, settings: Registers, timing: Windows }
@@ -62,23 +66,60 @@ fn Survey.is_cut_off(self) -> Bool {
   false
 }
 
-// Returns delays that should be centered at this speed. A wire's bits begin to arrive at the same
-// time at every speed, so an earlier survey usually gives them without a test.
-fn starting_point(known: Survey, speed: Speed, margin: Margin) -> Registers {
-  if speed == known.settings.speed { return known.settings }
-  if known.is_cut_off() {
-    fresh = survey(speed, known.wires, margin)
-    if fresh.wires != known.wires { fail Rejection.no_eye(known.wires & ~fresh.wires) }
-    return fresh.settings
+// Returns the wires that are sampled at the middles of their windows.
+fn Survey.centered(self) -> WireSet {
+  var centered: WireSet = 0
+  for wire, window in @timing {
+    if @settings.phase(wire) == window.middle() { centered |= only(wire) }
   }
 
-  lost_taps = Int(known.settings.speed.bit_taps()) - speed.bit_taps()
-  var expected = known.timing
-  for edit window in expected {
+  centered & @wires
+}
+
+// Returns the windows to expect at this speed. A wire's bits begin to arrive at the same time at
+// every speed, so an earlier survey usually gives them without a test.
+fn Survey.at_speed(self, speed: Speed, margin: Margin) -> Survey {
+  if speed == @settings.speed { return self }
+  if @is_cut_off() {
+    fresh = survey(speed, @wires, margin)
+    if fresh.wires != @wires { fail Rejection.no_eye(@wires & ~fresh.wires) }
+    return fresh
+  }
+
+  lost_taps = Int(@settings.speed.bit_taps()) - speed.bit_taps()
+  var timing = @timing
+  for edit window in timing {
     window.high = (window.high - lost_taps).clamp(min_phase, max_phase)
   }
 
-  align(Registers { ..known.settings, speed }, known.wires, expected, margin.taps)
+  settings = align(Registers { ..@settings, speed }, @wires, timing, margin.taps)
+  Survey { wires: @wires, settings, timing }
+}
+
+// Returns delays that should be centered at this speed, or as near to that as each lane allows.
+fn starting_point(known: Survey, speed: Speed, margin: Margin) -> Registers {
+  var expected = known.at_speed(speed, margin)
+  if margin.taps > survey_error or expected.centered() == known.wires { return expected.settings }
+
+  // Wires that are too far apart have to share their margin, and the survey may not be close enough
+  // for that. So they're measured again, at the threshold that suits each lane's longest wires.
+  middles = edges.middles(expected.timing)
+  for wire, middle in middles {
+    edit strobe = expected.settings.strobe_delays[lane_of(wire)]
+    if has(known.wires, wire) { strobe = max(strobe, middle) }
+  }
+
+  for wire, middle in middles { expected.settings.aim(wire, middle) }
+
+  thresholds = shared_thresholds(expected.settings, expected.centered(), margin)
+  start = Registers { speed, threshold: Threshold(thresholds.middle()) }
+  align(start, known.wires, edges.timing_windows(start, known.wires, middles), margin.taps)
+}
+
+// Returns the thresholds at which all the wires pass with the delays of `start`.
+fn shared_thresholds(start: Registers, wires: WireSet, margin: Margin) -> VoltageWindow {
+  passing = coarse.find_threshold(start, wires, margin) else fail Rejection.no_shared_threshold
+  edges.shared_voltage_window(Registers { ..start, threshold: passing }, wires)
 }
 
 // A wire that fails on both sides can't be helped by moving it. Two tests show that, where finding
@@ -122,8 +163,7 @@ fn measure_beside(
 // The threshold comes first, since an eye is widest at its middle. But the narrowest eye's middle
 // needn't be that of the shared window, so a near miss is worth another look.
 fn measure(start: Registers, wires: WireSet, margin: Margin) -> Measurements {
-  passing = coarse.find_threshold(start, wires, margin) else fail Rejection.no_shared_threshold
-  thresholds = edges.shared_voltage_window(Registers { ..start, threshold: passing }, wires)
+  thresholds = shared_thresholds(start, wires, margin)
 
   // A step is worth a tap only in an eye that's low for its width, as a lossy wire's is. It has to
   // be worth twice that to a wire that's short on both sides.

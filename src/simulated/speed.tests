@@ -85,3 +85,8 @@ test "wires that are too far apart to be centered share the voltage margin too" 
 test "a flat eye is also tried a step from the middle threshold" {
   expect_speed([lane(113.0, 113.0, 175.0)], usual, :mt2400)
 }
+
+test "wires that barely fit one strobe are measured closely enough for a small margin" {
+  expect_speed([lane(141.0, 139.0, 205.0)], Margin { taps: 0, steps: 1 }, :mt2400)
+  expect_speed([lane(49.0, 74.0, 117.0)], Margin { taps: 0, steps: 2 }, :mt4000)
+}
