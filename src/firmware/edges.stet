@@ -4,6 +4,7 @@
 // learn from every test. A bus of 64 wires then needs hardly more tests than one wire does.
 pub module
 
+import ./margin { Taps }
 import ./phy {
   Phase, Registers, StrobeDelay, Threshold, max_phase, max_strobe_delay, max_threshold,
   max_wire_delay, min_phase, probe,
@@ -132,17 +133,23 @@ fn bisect_phases(settings: Registers, take brackets: Brackets) -> Brackets {
 }
 
 // Finds each wire's window of phases, at the speed and threshold of `settings`. Each wire has
-// passed there at its phase in `passing`.
-pub fn timing_windows(settings: Registers, wires: WireSet, passing: [Phase; max_wires]) -> Windows
-    uses phy.Phy {
+// passed there at its phase in `passing`, and `reach` taps to each side of that.
+pub fn timing_windows(
+  settings: Registers,
+  wires: WireSet,
+  passing: [Phase; max_wires],
+  reach: Taps = 0,
+) -> Windows uses phy.Phy {
   // A point that's more than a bit away from a passing one is known to fail, without a test.
   too_far = Int(settings.speed.bit_taps()) + 1
   early = bisect_phases(settings, brackets_for(wires, wire => {
-    Bracket { passing: passing[wire], failing: max(passing[wire] - too_far, min_phase - 1) }
+    earliest = max(passing[wire] - reach, min_phase)
+    Bracket { passing: earliest, failing: max(earliest - too_far, min_phase - 1) }
   }))
 
   late = bisect_phases(settings, brackets_for(wires, wire => {
-    Bracket { passing: passing[wire], failing: min(early[wire].passing + too_far, max_phase + 1) }
+    latest = min(passing[wire] + reach, max_phase)
+    Bracket { passing: latest, failing: min(early[wire].passing + too_far, max_phase + 1) }
   }))
 
   windows_between(early, late)

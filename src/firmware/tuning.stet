@@ -301,6 +301,7 @@ pub fn tune(known: Survey, speed: Speed, margin: Margin) -> Tuning fails Rejecti
 
   wires = known.wires
   var measured = measure(starting_point(known, speed, margin), wires, margin), corrections = 0
+  timed_at = measured.thresholds.middle()
   loop {
     settings = measured.center(speed, wires, margin)
     passing = confirm(settings, wires, margin) catch shortfall {
@@ -314,6 +315,14 @@ pub fn tune(known: Survey, speed: Speed, margin: Margin) -> Tuning fails Rejecti
 
     // Only now is it worth the tests to find each wire's own voltage edges.
     voltage = edges.voltage_windows(settings, wires, passing)
-    return Tuning { settings, timing: measured.timing, voltage }
+
+    // A correction to the threshold has moved the timing edges too.
+    timing = if settings.threshold == timed_at {
+      measured.timing
+    } else {
+      edges.timing_windows(settings, wires, settings.phases(), reach: margin.taps)
+    }
+
+    return Tuning { settings, timing, voltage }
   }
 }

@@ -3,10 +3,11 @@ import firmware/continuity { Faults }
 import firmware/margin { Margin, Steps, Taps }
 import firmware/phy { Pattern, Phy, Registers, Speed }
 import firmware/training { Training, train }
+import firmware/tuning { Tuning }
 import firmware/wires { LaneCount, WireSet, only, whole_bus }
 import /src/board { Board }
 import /src/oracle
-import /src/samples { even_board, random_board }
+import /src/samples { even_board, random_board, without_noise }
 import /src/simulator { Simulator }
 
 const usual = Margin { taps: 6, steps: 4 }
@@ -47,6 +48,15 @@ test "accepted settings really have the margin, and are left in the registers" (
   }
 }
 
+fn expect_exact_edges(board: Board, tuning: Tuning) {
+  Registers { speed, threshold, .. } = tuning.settings
+  for wire in 0..8 * board.lanes.size {
+    expect tuning.timing[wire] == oracle.timing_window(board, wire, speed, threshold)
+    expect tuning.voltage[wire]
+      == oracle.voltage_window(board, wire, speed, tuning.settings.phase(wire))
+  }
+}
+
 test "without noise, the reported edges are the eye's own" (seed: u64) {
   var rng = random.new(seed)
   var board = even_board(2)
@@ -55,12 +65,29 @@ test "without noise, the reported edges are the eye's own" (seed: u64) {
   }
 
   :accepted(tuning) = train_on(board).training.outcome else panic("the board is a healthy one")
-  Registers { speed, threshold, .. } = tuning.settings
-  for wire in 0..16 {
-    expect tuning.timing[wire] == oracle.timing_window(board, wire, speed, threshold)
-    expect tuning.voltage[wire]
-      == oracle.voltage_window(board, wire, speed, tuning.settings.phase(wire))
-  }
+  expect_exact_edges(board, tuning)
+}
+
+test "they are on any board and with any margins too" (
+  seed: u64,
+  lanes: LaneCount,
+  taps: SmallMargin,
+  steps: SmallMargin,
+) {
+  var rng = random.new(seed)
+  board = without_noise(random_board(edit rng, lanes))
+  :accepted(tuning) = train_on(board, Margin { taps, steps }).training.outcome else return
+  expect_exact_edges(board, tuning)
+}
+
+// The first threshold that's chosen for this board fails its check.
+test "the timing edges are those at the final threshold" {
+  var board = even_board(1)
+  board.lanes[0].strobe_mm = 141.0
+  board.lanes[0].wires_mm = [141.0; 8]
+  :accepted(tuning) = train_on(board, Margin { taps: 2, steps: 4 }).training.outcome
+    else panic("the board is a healthy one")
+  expect_exact_edges(board, tuning)
 }
 
 // An unlucky run has to correct an edge, and then starts its checks again.
