@@ -1,7 +1,11 @@
 // These tests run the real main on a simulated machine.
+import json
+import random
 import server/scenarios {
   CommandResult, check_all_or_nothing, check_concurrent, read_file_bytes, run_command, write_file,
 }
+import firmware/wires { LaneCount }
+import ./samples { random_board, skewed_board }
 
 const small: [u8] = embed "../boards/small.json"
 const broken: [u8] = embed "../boards/broken.json"
@@ -24,6 +28,89 @@ test "dead wires are named" with scenarios {
       "Dead wire: strobe DQS1, so DQ8-DQ15 can't be tested.",
     ]
     expect run_command("small.json").exit_code == 0
+  })
+}
+
+// Kills one wire or strobe, and perhaps many. They may overlap, or fill a lane.
+fn kill_some(edit rng: random.Rng, take board: Board) -> Board {
+  lanes = board.lanes.size
+  for _ in 0..=rng.below([1, 4, 40][rng.below(3)]) {
+    wire = rng.below(8 * lanes)
+    match rng.below(7) {
+      0 => board.dead_strobes.push(wire / 8)
+      1..=3 => if not board.stuck_high.has(wire) { board.stuck_low.push(wire) }
+      else => if not board.stuck_low.has(wire) { board.stuck_high.push(wire) }
+    }
+  }
+
+  board
+}
+
+// What the report should say is dead, from the board's description alone.
+fn dead_lines(board: Board) -> List<Text> {
+  var lines = List<Text>()
+  for wire in 0..8 * board.lanes.size {
+    if board.dead_strobes.has(wire / 8) { continue }
+    if board.stuck_low.has(wire) { lines.push("Dead wire: DQ{wire} is stuck low.") }
+    if board.stuck_high.has(wire) { lines.push("Dead wire: DQ{wire} is stuck high.") }
+  }
+
+  for lane in 0..board.lanes.size {
+    if board.dead_strobes.has(lane) {
+      lines.push("Dead wire: strobe DQS{lane}, so DQ{8 * lane}-DQ{8 * lane + 7} can't be tested.")
+    }
+  }
+
+  lines
+}
+
+fn expect_dead_wires_named(run: CommandResult, board: Board) {
+  named = run.stdout.lines().filter(line => line.starts_with("Dead"))
+  expect named.join("\n") == dead_lines(board).join("\n")
+  expect run.exit_code == 1 and run.stderr == ""
+  expect run.stdout.lines().last() is some(line) and line.starts_with("No speed was accepted")
+}
+
+test "any mix of dead wires and strobes is named exactly, on any board" (
+  seed: u64,
+  lanes: LaneCount,
+) with scenarios {
+  var rng = random.new(seed)
+  healthy = random_board(edit rng, lanes)
+  damaged = kill_some(edit rng, healthy)
+  with_boards(() => {
+    write_file("healthy.json", json.encode(healthy))
+    expect not run_command("healthy.json --seed {seed}").stdout.contains("Dead")
+
+    write_file("damaged.json", json.encode(damaged))
+    expect_dead_wires_named(run_command("damaged.json --settings s --seed {seed}"), damaged)
+    expect read_file_bytes("s") is none
+  })
+}
+
+test "wires that die after settings were saved are named, and the others are still drawn" (
+  seed: u64,
+  lanes: LaneCount,
+) with scenarios {
+  var rng = random.new(seed)
+  healthy = skewed_board(edit rng, lanes)
+  damaged = kill_some(edit rng, healthy)
+  with_boards(() => {
+    write_file("board.json", json.encode(healthy))
+    expect run_command("board.json --settings s --seed {seed}").exit_code == 0
+    first = read_file_bytes("s")
+
+    write_file("board.json", json.encode(damaged))
+    run = run_command("board.json --settings s --seed {seed}")
+    expect run.stdout.starts_with("Rejected the saved settings: ")
+    expect_dead_wires_named(run, damaged)
+    expect read_file_bytes("s") == first
+    for wire in 0..8 * lanes {
+      is_dead = damaged.stuck_low.has(wire)
+        or damaged.stuck_high.has(wire)
+        or damaged.dead_strobes.has(wire / 8)
+      expect run.stdout.contains("\n DQ{wire} ") == not is_dead
+    }
   })
 }
 
