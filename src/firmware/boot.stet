@@ -1,9 +1,10 @@
 // What the firmware does at each boot: check any saved settings, and train only if it has to.
 pub module
 
-import ./margin { Margin, Shortfall, check_margins, passed_with_margin }
+import ./margin { Margin, Shortfall, check_margins, never_failed, passed_with_margin }
 import ./phy { Phy, Registers }
 import ./training { Training, train }
+import ./tuning { was_confirmed }
 import ./wires { WireSet }
 
 pub type Boot =
@@ -29,7 +30,14 @@ pub fn boot(saved: Registers?, bus: WireSet, margin: Margin) -> Boot uses Phy {
     last Phy.load(loaded) returned _ and loaded == settings
   }
 
-  claim if result is :restored(settings) { saved == settings and Phy.run.calls.size <= 5 }
+  // Saved settings get one try, and new ones have passed three times running.
+  claim if result is :restored(settings) {
+    saved == settings and Phy.run.calls.size == 5 and never_failed(bus)
+  }
+
+  claim if result is :trained(_, _) and result.settings() is some(settings) {
+    was_confirmed(settings, bus, margin)
+  }
 
   // It finishes whatever the board answers. It can't use a heap, since memory doesn't work yet.
   // The exception is for the simulated board's count of tests, which isn't part of the firmware.

@@ -48,6 +48,11 @@ pub spec fn passed_with_margin(settings: Registers, wires: WireSet, margin: Marg
     and passed_at(settings, wires, 0, margin.steps)
 }
 
+// Whether none of these wires has failed any test.
+pub spec fn never_failed(wires: WireSet) -> Bool {
+  every probe returned failed { failed & wires == 0 }
+}
+
 spec fn is_within_reach(settings: Registers, margin: Margin) -> Bool {
   margin.steps <= settings.threshold <= max_threshold - margin.steps
     and every delay in settings.strobe_delays {
@@ -87,6 +92,10 @@ pub fn check_margins(settings: Registers, wires: WireSet, margin: Margin) fails 
   claim if succeeds {
     is_within_reach(settings, margin) and passed_with_margin(settings, wires, margin)
   }
+
+  // A failure is final. No point gets a second try, in which the noise might let it through.
+  claim before probe(_, _) { never_failed(wires) }
+  claim if succeeds { never_failed(wires) and probe.calls.size == 5 }
 
   // The chosen point comes last, so that the registers are left there.
   claim if succeeds { last Phy.load(loaded) returned _ and loaded == settings }

@@ -1,4 +1,5 @@
 import ./phy { Pattern, Phy }
+import ./rectangles { BoardWithGlitch }
 
 // Every wire passes everywhere, except that wire 3 fails at one phase and threshold.
 type BoardWithHole { phase: Int, threshold: Int, registers: Registers = Registers {} }
@@ -42,4 +43,12 @@ test "a margin that runs off the end of a register isn't met"
     0xff,
     margin,
   ) fails :out_of_reach
+}
+
+test "a point that fails once is enough too, though it would pass a second try" {
+  glitch = each(1..=5)
+  with Phy = BoardWithGlitch { glitch } {
+    expect check_margins(Registers {}, 0xff, margin) fails :failed(_, 0b1000)
+    expect Phy.tests_run == glitch
+  }
 }

@@ -27,3 +27,15 @@ pub RectangleBoard is Phy {
     ~passed
   }
 }
+
+// Every wire passes every test, except that wire 3 fails one, counting from 1.
+pub data BoardWithGlitch { glitch: Int, tests_run: Int = 0 }
+
+pub BoardWithGlitch is Phy {
+  fn load(self, _registers: Registers) {}
+
+  fn run(edit self, _pattern: Pattern) -> WireSet {
+    @tests_run += 1
+    if @tests_run == @glitch { 0b1000 } else { 0 }
+  }
+}

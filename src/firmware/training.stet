@@ -4,7 +4,7 @@ pub module
 import ./continuity { Faults, find_faults }
 import ./margin { Margin, passed_with_margin }
 import ./phy { Phy, Speed }
-import ./tuning { Rejection, Survey, Tuning, survey, tune }
+import ./tuning { Rejection, Survey, Tuning, survey, tune, was_confirmed }
 import ./wires { WireSet }
 
 pub type Outcome =
@@ -25,6 +25,7 @@ pub data Training {
 
 pub fn train(bus: WireSet, margin: Margin) -> Training uses Phy {
   claim if result.outcome is :accepted(tuning) { passed_with_margin(tuning.settings, bus, margin) }
+  claim if result.outcome is :accepted(tuning) { was_confirmed(tuning.settings, bus, margin) }
   claim if result.outcome is :accepted(tuning) {
     last Phy.load(loaded) returned _ and loaded == tuning.settings
   }

@@ -4,8 +4,8 @@ pub module
 import ./align { align, short_of_margin }
 import ./coarse
 import ./edges { VoltageWindow, Window, Windows }
-import ./margin { Margin, Shortfall, check_margins, failures_at, passed_with_margin }
-import ./phy { Phase, Registers, Speed, Threshold, max_phase, min_phase }
+import ./margin { Margin, Shortfall, check_margins, failures_at, never_failed, passed_with_margin }
+import ./phy { Phase, Registers, Speed, Threshold, max_phase, min_phase, probe }
 import ./wires { WireSet, has, lane_of, max_wires, only }
 
 // New settings are checked more often than saved ones, so that few get through on lucky noise and
@@ -291,13 +291,33 @@ fn confirm(settings: Registers, wires: WireSet, margin: Margin) -> VoltageWindow
   claim if succeeds { passed_with_margin(settings, wires, margin) }
   claim never panics except [simulator.Simulator.run]
 
+  // The whole check passes three times running, with no other test between and no failure.
+  claim before check_margins(checked, tested, required) {
+    checked == settings and tested == wires and required == margin
+  }
+
+  claim if succeeds {
+    check_margins.calls.size == 3
+      and check_margins never failed
+      and probe.calls.size == 15
+      and never_failed(wires)
+  }
+
   for _ in 0..confirmations { check_margins(settings, wires, margin) }
   Window { low: settings.threshold - margin.steps, high: settings.threshold + margin.steps }
+}
+
+// Whether these settings passed the check three times running, as `confirm` claims.
+pub spec fn was_confirmed(settings: Registers, wires: WireSet, margin: Margin) -> Bool {
+  any confirm(checked, tested, required) returned _ {
+    checked == settings and tested == wires and required == margin
+  }
 }
 
 // Tunes the wires of an earlier survey for this speed.
 pub fn tune(known: Survey, speed: Speed, margin: Margin) -> Tuning fails Rejection uses phy.Phy {
   claim if succeeds { passed_with_margin(result.settings, known.wires, margin) }
+  claim if succeeds { was_confirmed(result.settings, known.wires, margin) }
 
   wires = known.wires
   var measured = measure(starting_point(known, speed, margin), wires, margin), corrections = 0

@@ -1,5 +1,5 @@
 import ./phy { Pattern, Phase, Phy }
-import ./rectangles { Rectangle, RectangleBoard }
+import ./rectangles { BoardWithGlitch, Rectangle, RectangleBoard }
 
 const required = Margin { taps: 6, steps: 5 }
 
@@ -82,4 +82,17 @@ test "a threshold that fails its check is cut out of the shared window" {
   expect measured.corrected(settings, required, :failed(:higher, 1))?.thresholds
     == Window { low: 20, high: 33 }
   expect measured.corrected(settings, required, :failed(:chosen, 1)) is none
+}
+
+test "new settings are refused if they fail any one of fifteen tests" {
+  glitch = each(1..=16)
+  with Phy = BoardWithGlitch { glitch } {
+    if glitch <= 15 {
+      expect confirm(Registers {}, 0xff, required) fails :failed(_, 0b1000)
+    } else {
+      expect confirm(Registers {}, 0xff, required) succeeds
+    }
+
+    expect Phy.tests_run == min(glitch, 15)
+  }
 }
