@@ -85,6 +85,8 @@ pub fn align(settings: Registers, wires: WireSet, windows: Windows, margin: Taps
     if has_margin(other, wires, windows, margin) { has_margin(result, wires, windows, margin) }
   }
 
+  claim result.speed == settings.speed and result.threshold == settings.threshold
+
   var aligned = settings
   for lane in 0..max_lanes {
     invariant every other: Registers {
@@ -110,8 +112,22 @@ pub fn short_of_margin(
   windows: Windows,
   margin: Taps,
 ) -> WireSet {
+  claim every wire in 0..64 {
+    has(result, wire)
+      == (has(wires, wire)
+        and not (windows[wire].low + margin <= settings.phase(wire) <= windows[wire].high - margin))
+  }
+
   var short: WireSet = 0
   for wire, window in windows {
+    invariant every done in 0..64 {
+      has(short, done)
+        == (done < wire
+          and not (windows[done].low + margin
+            <= settings.phase(done)
+            <= windows[done].high - margin))
+    }
+
     if not (window.low + margin <= settings.phase(wire) <= window.high - margin) {
       short |= only(wire)
     }

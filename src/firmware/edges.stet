@@ -21,6 +21,10 @@ pub type VoltageWindow = Window where 0 <= it.low <= max_threshold and 0 <= it.h
 
 pub fn Window.middle(self) -> Phase { (@low + @high).floor_div(2) }
 
+pub spec fn Window.is_within(self, outer: Window) -> Bool {
+  outer.low <= @low and @high <= outer.high
+}
+
 pub fn middles(windows: Windows) -> [Phase; max_wires] {
   var phases: [Phase; max_wires] = [0; max_wires]
   for wire, window in windows { phases[wire] = window.middle() }

@@ -105,6 +105,7 @@ pub fn check_margins(settings: Registers, wires: WireSet, margin: Margin) fails 
     not is_within_reach(settings, margin) or any probe returned failed { failed & wires != 0 }
   }
 
+  claim if fails :failed(_, failed) { failed != 0 and failed & ~wires == 0 }
   claim probe.calls.size <= 5
 
   check_point(settings, wires, margin, :earlier)

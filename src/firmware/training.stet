@@ -30,6 +30,17 @@ pub fn train(bus: WireSet, margin: Margin) -> Training uses Phy {
     last Phy.load(loaded) returned _ and loaded == tuning.settings
   }
 
+  // Each speed is tuned once at most, and only when all the faster ones have been rejected.
+  claim before tune(_, speed, _) {
+    tune.calls.size == Speed.all.size - 1 - Int(speed) and tune never returned _
+  }
+
+  claim if result.outcome is :accepted(tuning) {
+    every faster in Int(tuning.settings.speed) + 1..Speed.all.size {
+      result.rejections[faster] is not none
+    }
+  }
+
   claim any find_faults(searched) returned found { searched == bus and found == result.faults }
 
   // A speed is accepted only on a board that has no dead wire.

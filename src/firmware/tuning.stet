@@ -36,6 +36,33 @@ data Measurements {
   headroom: Windows = every_phase,
 }
 
+// Whether the measurements leave room for the margin around these settings. If the thresholds have
+// none anywhere, the check is left to say which wires are short of it.
+spec fn Measurements.allow(self, settings: Registers, wires: WireSet, margin: Margin) -> Bool {
+  opaque
+
+  (@thresholds.high - @thresholds.low < 2 * margin.steps
+      or @thresholds.low + margin.steps <= settings.threshold <= @thresholds.high - margin.steps)
+    and every wire in 0..64 {
+      phase = settings.strobe_delays[wire / 8] - settings.wire_delays[wire]
+      if has(wires, wire) {
+        @timing[wire].low + margin.taps <= phase <= @timing[wire].high - margin.taps
+          and @headroom[wire].low <= phase <= @headroom[wire].high
+      }
+    }
+}
+
+// Whether these measurements allow no settings that the earlier ones didn't.
+spec fn Measurements.are_within(self, earlier: Measurements, margin: Margin) -> Bool {
+  (@thresholds == earlier.thresholds
+      or @thresholds.is_within(earlier.thresholds)
+        and @thresholds.high - @thresholds.low >= 2 * margin.steps)
+    and every wire in 0..64 {
+      @timing[wire].is_within(earlier.timing[wire])
+        and @headroom[wire].is_within(earlier.headroom[wire])
+    }
+}
+
 const every_phase: Windows = [Window { low: min_phase, high: max_phase }; max_wires]
 
 pub type Rejection =
@@ -181,6 +208,11 @@ fn measure(start: Registers, wires: WireSet, margin: Margin) -> Measurements {
 
 // The headroom needs no timing margin, so it's widened by what `align` will keep clear.
 fn Measurements.usable_windows(self, margin: Margin) -> Windows {
+  claim every wire in 0..64 {
+    result[wire].low == max(@timing[wire].low, @headroom[wire].low - margin.taps)
+      and result[wire].high == min(@timing[wire].high, @headroom[wire].high + margin.taps)
+  }
+
   var usable = @timing
   for wire, headroom in @headroom {
     usable[wire].low = max(usable[wire].low, headroom.low - margin.taps)
@@ -197,6 +229,8 @@ fn Measurements.fits(self, wires: WireSet, margin: Margin) -> Bool {
 }
 
 fn Measurements.center(self, speed: Speed, wires: WireSet, margin: Margin) -> Registers {
+  claim if succeeds { @allow(result, wires, margin) and result.speed == speed }
+
   start = Registers { speed, threshold: Threshold(@thresholds.middle()) }
   usable = @usable_windows(margin)
   settings = align(start, wires, usable, margin.taps)
@@ -214,6 +248,11 @@ fn Measurements.with_headroom(
   margin: Margin,
   shortfall: Shortfall,
 ) -> Measurements? {
+  claim if result is some(refined) { refined.are_within(self, margin) }
+  claim if result is some(refined) and shortfall is :failed(_, failed) and failed & wires != 0 {
+    not refined.allow(settings, wires, margin)
+  }
+
   :failed(point, failed) = shortfall else return none
   if point.voltage == 0 { return none }
   threshold = try Threshold.of(settings.threshold + point.voltage.sign() * margin.steps)
@@ -223,8 +262,12 @@ fn Measurements.with_headroom(
   var refined = self
   for wire, window in found {
     if not has(failed, wire) { continue }
+
+    // The phase that failed is left out, even if noise has let it through since.
+    phase = settings.phase(wire)
+    beyond = try if window.middle() > phase { window.above(phase) } else { window.below(phase) }
     edit headroom = refined.headroom[wire]
-    headroom = Window { low: max(headroom.low, window.low), high: min(headroom.high, window.high) }
+    headroom = Window { low: max(headroom.low, beyond.low), high: min(headroom.high, beyond.high) }
   }
 
   if refined.fits(wires, margin) { refined } else { none }
@@ -262,6 +305,13 @@ fn Measurements.corrected(
   margin: Margin,
   shortfall: Shortfall,
 ) -> Measurements? {
+  claim if result is some(cut) { cut.are_within(self, margin) }
+  claim every wires: WireSet {
+    if result is some(cut) and shortfall is :failed(_, failed) and failed & wires != 0 {
+      not cut.allow(settings, wires, margin)
+    }
+  }
+
   :failed(point, failed) = shortfall else return none
   Measurements { thresholds, timing, .. } = self
   var corrected = self
@@ -286,6 +336,26 @@ fn Measurements.corrected(
   }
 }
 
+// Returns measurements that rule out the settings that failed, or none if no others are worth a
+// try.
+fn Measurements.without(
+  self,
+  settings: Registers,
+  wires: WireSet,
+  margin: Margin,
+  shortfall: Shortfall,
+) -> Measurements? {
+  proved require if shortfall is :failed(_, failed) { failed & wires != 0 }
+  claim if result is some(rest) { not rest.allow(settings, wires, margin) }
+  claim if result is some(rest) {
+    every other: Registers {
+      if rest.allow(other, wires, margin) { @allow(other, wires, margin) }
+    }
+  }
+
+  @with_headroom(settings, wires, margin, shortfall) else @corrected(settings, margin, shortfall)
+}
+
 // Returns the lowest and the highest threshold that were seen to pass.
 fn confirm(settings: Registers, wires: WireSet, margin: Margin) -> VoltageWindow {
   claim if succeeds { passed_with_margin(settings, wires, margin) }
@@ -303,6 +373,8 @@ fn confirm(settings: Registers, wires: WireSet, margin: Margin) -> VoltageWindow
       and never_failed(wires)
   }
 
+  claim if fails :failed(_, failed) { failed & wires != 0 }
+
   for _ in 0..confirmations { check_margins(settings, wires, margin) }
   Window { low: settings.threshold - margin.steps, high: settings.threshold + margin.steps }
 }
@@ -318,16 +390,23 @@ pub spec fn was_confirmed(settings: Registers, wires: WireSet, margin: Margin) -
 pub fn tune(known: Survey, speed: Speed, margin: Margin) -> Tuning fails Rejection uses phy.Phy {
   claim if succeeds { passed_with_margin(result.settings, known.wires, margin) }
   claim if succeeds { was_confirmed(result.settings, known.wires, margin) }
+  claim if succeeds { result.settings.speed == speed }
+
+  // Settings that have failed are never checked again, until the noise lets them through.
+  claim before confirm(settings, _, _) {
+    every confirm(refused, _, _) failed _ { refused != settings }
+  }
 
   wires = known.wires
   var measured = measure(starting_point(known, speed, margin), wires, margin), corrections = 0
   timed_at = measured.thresholds.middle()
   loop {
+    invariant every confirm(refused, _, _) failed _ { not measured.allow(refused, wires, margin) }
+
     settings = measured.center(speed, wires, margin)
     passing = confirm(settings, wires, margin) catch shortfall {
       if corrections >= max_corrections { fail Rejection.failed_check(shortfall) }
-      measured = measured.with_headroom(settings, wires, margin, shortfall)
-        else measured.corrected(settings, margin, shortfall)
+      measured = measured.without(settings, wires, margin, shortfall)
         else fail Rejection.failed_check(shortfall)
       corrections += 1
       continue

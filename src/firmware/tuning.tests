@@ -96,3 +96,19 @@ test "new settings are refused if they fail any one of fifteen tests" {
     expect Phy.tests_run == min(glitch, 15)
   }
 }
+
+// The wire passes at every threshold, so its failure could only have been noise.
+test "a phase that fails the voltage margin is ruled out, even if it passes afterward"
+    with Phy = RectangleBoard { eyes: [eye(100, 140)] } {
+  measured = Measurements {
+    thresholds: Window { low: 20, high: 44 },
+    timing: [Window { low: 100, high: 140 }; 64],
+  }
+
+  (phase, headroom) =
+    each((110, Window { low: 111, high: 140 }), (130, Window { low: 100, high: 129 }))
+  settings = Registers { strobe_delays: [phase; 8] }
+  expect measured.without(settings, 0b1, required, :failed(:lower, 0b1)) is some(rest)
+    and rest.headroom[0] == headroom
+    and rest.thresholds == measured.thresholds
+}
