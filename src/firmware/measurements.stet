@@ -1,0 +1,254 @@
+// Measures the eyes at one speed, and narrows the measurements each time that a check fails.
+part of tuning
+
+// What has been measured at one speed. The threshold is yet to be chosen.
+data Measurements {
+  thresholds: VoltageWindow,
+  timing: Windows,
+
+  // The phases at which each wire may have the voltage margin. They're measured only for a wire
+  // that has failed it away from the middle of its eye.
+  headroom: Windows = every_phase,
+}
+
+const every_phase: Windows = [Window { low: min_phase, high: max_phase }; max_wires]
+
+// Whether the measurements leave room for the margin around these settings. If the thresholds have
+// none anywhere, the check is left to say which wires are short of it.
+spec fn Measurements.allow(self, settings: Registers, wires: WireSet, margin: Margin) -> Bool {
+  opaque
+
+  (@thresholds.high - @thresholds.low < 2 * margin.steps
+      or @thresholds.low + margin.steps <= settings.threshold <= @thresholds.high - margin.steps)
+    and every wire in 0..64 {
+      phase = settings.strobe_delays[wire / 8] - settings.wire_delays[wire]
+      if has(wires, wire) {
+        @timing[wire].low + margin.taps <= phase <= @timing[wire].high - margin.taps
+          and @headroom[wire].low <= phase <= @headroom[wire].high
+      }
+    }
+}
+
+// Whether these measurements allow no settings that the earlier ones didn't.
+spec fn Measurements.are_within(self, earlier: Measurements, margin: Margin) -> Bool {
+  (@thresholds == earlier.thresholds
+      or @thresholds.is_within(earlier.thresholds)
+        and @thresholds.high - @thresholds.low >= 2 * margin.steps)
+    and every wire in 0..64 {
+      @timing[wire].is_within(earlier.timing[wire])
+        and @headroom[wire].is_within(earlier.headroom[wire])
+    }
+}
+
+// Returns the thresholds at which all the wires pass with the delays of `start`.
+fn shared_thresholds(start: Registers, wires: WireSet, margin: Margin) -> VoltageWindow {
+  passing = coarse.find_threshold(start, wires, margin) else fail Rejection.no_shared_threshold
+  edges.shared_voltage_window(Registers { ..start, threshold: passing }, wires)
+}
+
+// A wire that fails on both sides can't be helped by moving it. Two tests show that, where finding
+// the edges would take a dozen.
+fn reject_if_hopeless(settings: Registers, wires: WireSet, margin: Margin) {
+  early = failures_at(settings, margin, :earlier) & wires
+  if early == 0 { return }
+  both = failures_at(settings, margin, :later) & early
+  if both != 0 { fail Rejection.too_narrow(both) }
+}
+
+// Finds the timing edges at the middle of these thresholds, where the wires pass with `start`.
+fn measure_within(
+  start: Registers,
+  thresholds: VoltageWindow,
+  wires: WireSet,
+  margin: Margin,
+) -> Measurements {
+  settings = Registers { ..start, threshold: Threshold(thresholds.middle()) }
+  reject_if_hopeless(settings, wires, margin) catch Shortfall(e) { fail Rejection.failed_check(e) }
+  Measurements { thresholds, timing: edges.timing_windows(settings, wires, settings.phases()) }
+}
+
+// Returns measurements a step from the middle threshold, if the wires have the timing margin there.
+fn measure_beside(
+  start: Registers,
+  thresholds: VoltageWindow,
+  wires: WireSet,
+  margin: Margin,
+) -> Measurements? {
+  for threshold in [thresholds.middle() + 1, thresholds.middle() - 1] {
+    (low, high) = (threshold - margin.steps, threshold + margin.steps)
+    if low < thresholds.low or high > thresholds.high { continue }
+    measured = measure_within(start, Window { low, high }, wires, margin) catch _ { continue }
+    if measured.fits(wires, margin) { return measured }
+  }
+
+  none
+}
+
+// The threshold comes first, since an eye is widest at its middle. But the narrowest eye's middle
+// needn't be that of the shared window, so a near miss is worth another look.
+fn measure(start: Registers, wires: WireSet, margin: Margin) -> Measurements {
+  thresholds = shared_thresholds(start, wires, margin)
+
+  // A step is worth a tap only in an eye that's low for its width, as a lossy wire's is. It has to
+  // be worth twice that to a wire that's short on both sides.
+  height = thresholds.high - thresholds.low
+  measured = measure_within(start, thresholds, wires, margin) catch rejection {
+    if height > margin.taps + 1 { fail rejection }
+    return measure_beside(start, thresholds, wires, margin) else fail rejection
+  }
+
+  a_tap_less = Margin { ..margin, taps: max(margin.taps - 1, 0) }
+  is_near_miss = measured.fits(wires, a_tap_less) and not measured.fits(wires, margin)
+  if not is_near_miss or height > 2 * (margin.taps + 1) { return measured }
+  measure_beside(start, thresholds, wires, margin) else measured
+}
+
+// The headroom needs no timing margin, so it's widened by what `align` will keep clear.
+fn Measurements.usable_windows(self, margin: Margin) -> Windows {
+  claim every wire in 0..64 {
+    result[wire].low == max(@timing[wire].low, @headroom[wire].low - margin.taps)
+      and result[wire].high == min(@timing[wire].high, @headroom[wire].high + margin.taps)
+  }
+
+  var usable = @timing
+  for wire, headroom in @headroom {
+    usable[wire].low = max(usable[wire].low, headroom.low - margin.taps)
+    usable[wire].high = min(usable[wire].high, headroom.high + margin.taps)
+  }
+
+  usable
+}
+
+// Whether some delays give every wire the margin, as far as is known.
+fn Measurements.fits(self, wires: WireSet, margin: Margin) -> Bool {
+  usable = @usable_windows(margin)
+  short_of_margin(align(Registers {}, wires, usable, margin.taps), wires, usable, margin.taps) == 0
+}
+
+fn Measurements.center(self, speed: Speed, wires: WireSet, margin: Margin) -> Registers {
+  claim if succeeds { @allow(result, wires, margin) and result.speed == speed }
+
+  start = Registers { speed, threshold: Threshold(@thresholds.middle()) }
+  usable = @usable_windows(margin)
+  settings = align(start, wires, usable, margin.taps)
+  short = short_of_margin(settings, wires, usable, margin.taps)
+  if short != 0 { fail Rejection.too_narrow(short) }
+  settings
+}
+
+// An eye is tallest at its middle, so a wire that fails the voltage margin elsewhere may pass once
+// it's moved. Returns the measurements with those wires' headroom, or none if moving can't help.
+fn Measurements.with_headroom(
+  self,
+  settings: Registers,
+  wires: WireSet,
+  margin: Margin,
+  shortfall: Shortfall,
+) -> Measurements? {
+  claim if result is some(refined) { refined.are_within(self, margin) }
+  claim if result is some(refined) and shortfall is :failed(_, failed) and failed & wires != 0 {
+    not refined.allow(settings, wires, margin)
+  }
+
+  :failed(point, failed) = shortfall else return none
+  if point.voltage == 0 { return none }
+  threshold = try Threshold.of(settings.threshold + point.voltage.sign() * margin.steps)
+  failing = Registers { ..settings, threshold }
+  found = edges.timing_windows(failing, failed, try tallest_phases(failing, failed, @timing))
+
+  var refined = self
+  for wire, window in found {
+    if not has(failed, wire) { continue }
+
+    // The phase that failed is left out, even if noise has let it through since.
+    phase = settings.phase(wire)
+    beyond = try if window.middle() > phase { window.above(phase) } else { window.below(phase) }
+    edit headroom = refined.headroom[wire]
+    headroom = Window { low: max(headroom.low, beyond.low), high: min(headroom.high, beyond.high) }
+  }
+
+  if refined.fits(wires, margin) { refined } else { none }
+}
+
+// Returns where these wires, which failed with `settings`, are likeliest to pass at its threshold.
+// Returns none if one of them can't.
+fn tallest_phases(settings: Registers, wires: WireSet, timing: Windows) -> [Phase; max_wires]? {
+  var cut_off: WireSet = 0
+  for wire, window in timing {
+    if not has(wires, wire) { continue }
+    if window.is_cut_off() {
+      cut_off |= only(wire)
+    } else if settings.phase(wire) == window.middle() {
+      return none
+    }
+  }
+
+  var phases = edges.middles(timing)
+  if cut_off == 0 { return phases }
+
+  sighting = coarse.sweep_phases(settings.speed, settings.threshold, cut_off, 1)
+  if sighting.seen != cut_off { return none }
+  for wire in 0..max_wires {
+    if has(cut_off, wire) { phases[wire] = sighting.phases[wire] }
+  }
+
+  phases
+}
+
+// Returns the measurements without the point that failed, or none if centering again can't help.
+fn Measurements.corrected(
+  self,
+  settings: Registers,
+  margin: Margin,
+  shortfall: Shortfall,
+) -> Measurements? {
+  claim if result is some(cut) { cut.are_within(self, margin) }
+  claim every wires: WireSet {
+    if result is some(cut) and shortfall is :failed(_, failed) and failed & wires != 0 {
+      not cut.allow(settings, wires, margin)
+    }
+  }
+
+  :failed(point, failed) = shortfall else return none
+  Measurements { thresholds, timing, .. } = self
+  var corrected = self
+  match point {
+    :lower => corrected.thresholds = try thresholds.above(settings.threshold - margin.steps)
+    :higher => corrected.thresholds = try thresholds.below(settings.threshold + margin.steps)
+    :earlier | :later => for wire, window in timing {
+      if not has(failed, wire) { continue }
+      corrected.timing[wire] = try if point == :earlier {
+        window.above(settings.phase(wire) - margin.taps)
+      } else {
+        window.below(settings.phase(wire) + margin.taps)
+      }
+    }
+    :chosen => return none
+  }
+
+  if corrected.thresholds.high - corrected.thresholds.low < 2 * margin.steps {
+    none
+  } else {
+    corrected
+  }
+}
+
+// Returns measurements that rule out the settings that failed, or none if no others are worth a
+// try.
+fn Measurements.without(
+  self,
+  settings: Registers,
+  wires: WireSet,
+  margin: Margin,
+  shortfall: Shortfall,
+) -> Measurements? {
+  proved require if shortfall is :failed(_, failed) { failed & wires != 0 }
+  claim if result is some(rest) { not rest.allow(settings, wires, margin) }
+  claim if result is some(rest) {
+    every other: Registers {
+      if rest.allow(other, wires, margin) { @allow(other, wires, margin) }
+    }
+  }
+
+  @with_headroom(settings, wires, margin, shortfall) else @corrected(settings, margin, shortfall)
+}

@@ -1,0 +1,81 @@
+// Where the eyes are at the slowest speed, and where that says to start at the others.
+part of tuning
+
+// A survey takes the first threshold that works, which can misplace a lossy wire's edges. A timing
+// margin of more taps than this makes up for it.
+const survey_error = 2
+
+// The timing windows of `wires`, and settings that are centered in them as far as they can be.
+pub data Survey { wires: WireSet, settings: Registers, timing: Windows }
+
+// Finds the wires' eyes, starting from no knowledge of the board. It leaves out any that has none.
+pub fn survey(speed: Speed, wires: WireSet, margin: Margin) -> Survey uses phy.Phy {
+  claim result.wires & ~wires == 0
+
+  sighting = coarse.find_eyes(speed, wires, margin)
+  start = Registers { speed, threshold: sighting.threshold }
+  timing = edges.timing_windows(start, sighting.seen, sighting.phases)
+  Survey {
+    wires: sighting.seen,
+    settings: align(start, sighting.seen, timing, margin.taps),
+    timing,
+  }
+}
+
+fn Survey.is_cut_off(self) -> Bool {
+  for wire, window in @timing {
+    if has(@wires, wire) and window.is_cut_off() { return true }
+  }
+
+  false
+}
+
+// Returns the wires that are sampled at the middles of their windows.
+fn Survey.centered(self) -> WireSet {
+  var centered: WireSet = 0
+  for wire, window in @timing {
+    if @settings.phase(wire) == window.middle() { centered |= only(wire) }
+  }
+
+  centered & @wires
+}
+
+// Returns the windows to expect at this speed. A wire's bits begin to arrive at the same time at
+// every speed, so an earlier survey usually gives them without a test.
+fn Survey.at_speed(self, speed: Speed, margin: Margin) -> Survey {
+  if speed == @settings.speed { return self }
+  if @is_cut_off() {
+    fresh = survey(speed, @wires, margin)
+    if fresh.wires != @wires { fail Rejection.no_eye(@wires & ~fresh.wires) }
+    return fresh
+  }
+
+  lost_taps = Int(@settings.speed.bit_taps()) - speed.bit_taps()
+  var timing = @timing
+  for edit window in timing {
+    window.high = (window.high - lost_taps).clamp(min_phase, max_phase)
+  }
+
+  settings = align(Registers { ..@settings, speed }, @wires, timing, margin.taps)
+  Survey { wires: @wires, settings, timing }
+}
+
+// Returns delays that should be centered at this speed, or as near to that as each lane allows.
+fn starting_point(known: Survey, speed: Speed, margin: Margin) -> Registers {
+  var expected = known.at_speed(speed, margin)
+  if margin.taps > survey_error or expected.centered() == known.wires { return expected.settings }
+
+  // Wires that are too far apart have to share their margin, and the survey may not be close enough
+  // for that. So they're measured again, at the threshold that suits each lane's longest wires.
+  middles = edges.middles(expected.timing)
+  for wire, middle in middles {
+    edit strobe = expected.settings.strobe_delays[lane_of(wire)]
+    if has(known.wires, wire) { strobe = max(strobe, middle) }
+  }
+
+  for wire, middle in middles { expected.settings.aim(wire, middle) }
+
+  thresholds = shared_thresholds(expected.settings, expected.centered(), margin)
+  start = Registers { speed, threshold: Threshold(thresholds.middle()) }
+  align(start, known.wires, edges.timing_windows(start, known.wires, middles), margin.taps)
+}
