@@ -99,8 +99,14 @@ fn run(options: Options) -> Bool {
       and any read_board returned layout { tested == wires.whole_bus(layout.lanes.size) }
   }
 
-  claim if succeeds and result {
-    any boot returned booted { booted.settings() is not none }
+  // The answer is whether the boot ended with settings.
+  claim if succeeds {
+    any boot returned booted { result == (booted.settings() is not none) }
+  }
+
+  // New settings are saved if there's a file for them, and a failure to save isn't hidden.
+  claim if succeeds and result and options.settings is not none {
+    any boot returned booted { booted is :restored(_) or io.save returned _ }
   }
 
   layout = read_board(options.board)
@@ -122,6 +128,18 @@ fn run(options: Options) -> Bool {
 }
 
 fn main() -> u8 {
+  // These are the exit codes that README.md gives. `cli` has its own, for a wrong option or --help.
+  claim (cli.read<Options> failed _ and boot never called) or match result {
+    0 => any boot returned booted { booted.settings() is not none } and io.save never failed
+    1 => any boot returned booted { booted.settings() is none }
+    2 => boot never called
+    3 => io.save failed _
+    else => false
+  }
+
+  // There's one boot at most, so all the claims that speak of a boot speak of the same one.
+  claim boot.boot.calls.size <= 1
+
   options = cli.read<Options>("memtrain") catch e { return cli.report(e) }
   is_usable = run(options) catch failure {
     return match failure {
