@@ -2,7 +2,9 @@
 import firmware/edges { Window, Windows }
 import firmware/margin { Margin }
 import firmware/phy { Registers, max_phase, max_threshold, min_phase, tap_ps, threshold_step_mv }
-import firmware/wires { WireSet, first_wire, has, max_lanes, max_wires, whole_lane, wires_per_lane }
+import firmware/wires {
+  Lane, Wire, WireSet, first_wire, has, max_lanes, max_wires, whole_lane, wires_per_lane,
+}
 
 const columns_per_side = 12
 const figure_width = 4
@@ -72,6 +74,58 @@ fn Axis.heading(self, scale: Int) -> Text {
   "      {@title}, {scale * @unit_size} a column".pad_end(row_width)
 }
 
+// Whether these lines give the speed and the threshold of `settings`, and the delays of these wires
+// and their strobes.
+pub spec fn shows(lines: [Text], settings: Registers, wires: WireSet) -> Bool {
+  lines.has(
+    "Margins at {settings.speed.rate} MT/s, with the threshold at {40 + 15 * settings.threshold} mV:"
+  )
+    and every wire in 0..64 {
+      if has(wires, wire) { shows_delays(lines, settings, wire) }
+    }
+}
+
+spec fn shows_delays(lines: [Text], settings: Registers, wire: Wire) -> Bool {
+  lines.has(label("DQS{wire / 8}", settings.strobe_delays[wire / 8])) and any line in lines {
+    line.starts_with(label(" DQ{wire}", settings.wire_delays[wire]))
+  }
+}
+
+proof fn delays_stay_shown(first: [Text], second: [Text], settings: Registers) {
+  claim every wire in 0..64 {
+    if shows_delays(first, settings, wire) or shows_delays(second, settings, wire) {
+      shows_delays(first + second, settings, wire)
+    }
+  }
+}
+
+// Returns a row for the strobe, and one for each of its wires that's in `wires`.
+fn lane_rows(axes: [Axis], settings: Registers, wires: WireSet, lane: Lane) -> List<Text> {
+  claim every wire in 8 * lane..8 * lane + 8 {
+    if has(wires, wire) { shows_delays(result, settings, wire) }
+  }
+
+  if wires & whole_lane(lane) == 0 { return [] }
+
+  var rows: List<Text> = [label("DQS{lane}", settings.strobe_delays[lane])]
+  for wire in first_wire(lane)..first_wire(lane) + wires_per_lane {
+    invariant rows.size > 0 and rows[0] == label("DQS{lane}", settings.strobe_delays[lane])
+    invariant every done in 8 * lane..wire {
+      if has(wires, done) {
+        any row in rows {
+          row.starts_with(label(" DQ{done}", settings.wire_delays[done]))
+        }
+      }
+    }
+
+    if not has(wires, wire) { continue }
+    bars = axes.map(axis => axis.row(wire, axis.scale(wires))).join("")
+    rows.push(label(" DQ{wire}", settings.wire_delays[wire]) + bars.trim_end())
+  }
+
+  rows
+}
+
 // There are no voltage windows unless some speed passed.
 pub fn draw(
   settings: Registers,
@@ -80,6 +134,8 @@ pub fn draw(
   timing: Windows,
   voltage: Windows?,
 ) -> List<Text> {
+  claim shows(result, settings, wires)
+
   var axes: List<Axis> = [
     Axis {
       title: "early and late ps",
@@ -104,21 +160,25 @@ pub fn draw(
 
   var lines: List<Text> = [
     "Margins at {settings.speed.rate} MT/s, with the threshold at {phy.millivolts(settings.threshold)} mV:",
-    "wire taps" + axes.map(axis => axis.heading(axis.scale(wires))).join(""),
+    "wire taps" + axes.map(axis => axis.heading(axis.scale(wires))).join("").trim_end(),
   ]
 
+  spec title = lines[0]
+
   for lane in 0..max_lanes {
-    if wires & whole_lane(lane) == 0 { continue }
-    lines.push(label("DQS{lane}", settings.strobe_delays[lane]))
-    for wire in first_wire(lane)..first_wire(lane) + wires_per_lane {
-      if not has(wires, wire) { continue }
-      rows = axes.map(axis => axis.row(wire, axis.scale(wires)))
-      lines.push(label(" DQ{wire}", settings.wire_delays[wire]) + rows.join(""))
+    invariant lines.size > 0 and lines[0] == title
+    invariant every wire in 0..8 * lane {
+      if has(wires, wire) { shows_delays(lines, settings, wire) }
     }
+
+    rows = lane_rows(axes, settings, wires, lane)
+    proof delays_stay_shown(lines, rows, settings)
+    lines.append(rows)
   }
 
+  proof delays_stay_shown(lines, [key], settings)
   lines.push(key)
-  lines.map(line => copy line.trim_end())
+  lines
 }
 
 fn label(name: Str, delay: Int) -> Text { name.pad_end(5) + "{delay}".pad_start(4) }

@@ -109,6 +109,23 @@ fn run(options: Options) -> Bool {
     any boot returned booted { booted is :restored(_) or io.save returned _ }
   }
 
+  // This boot's report is printed. Nothing else is, but two messages about the settings file.
+  claim before report.boot_report(reported, wires_drawn, _, _) {
+    any boot(_, tested, _) returned booted { reported == booted and wires_drawn == tested }
+  }
+
+  claim if succeeds or fails :not_saved(_) {
+    any report.boot_report returned lines { Console.print(lines.join("\n")) called }
+  }
+
+  claim before Console.print(text) {
+    text == "The saved settings are damaged."
+      or text == "Saved the settings." and io.save returned _
+      or any report.boot_report returned lines { text == lines.join("\n") }
+  }
+
+  claim never uses Stdout except [Console.print]
+
   layout = read_board(options.board)
   bus = wires.whole_bus(layout.lane_count())
   required = required_margin(options.time_margin, options.voltage_margin)
@@ -116,7 +133,7 @@ fn run(options: Options) -> Bool {
   var simulator = Simulator(layout, options.seed)
   candidate = settings_to_check(options)
   booted = with Phy = edit simulator { boot(candidate, bus, required) }
-  Console.print(report.boot_report(booted, bus, required, simulator.tests_run))
+  Console.print(report.boot_report(booted, bus, required, simulator.tests_run).join("\n"))
 
   settings = booted.settings() else return false
   if booted is :trained(_, _) and options.settings is some(file) {

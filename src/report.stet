@@ -103,18 +103,45 @@ fn verdict(training: Training, tests_run: Int) -> Text {
   }
 }
 
-fn training_report(training: Training, bus: WireSet, margin: Margin, tests_run: Int) -> Text {
-  paragraphs = [findings(training, bus), margins(training, margin), [verdict(training, tests_run)]]
-  paragraphs.filter(lines => not lines.is_empty()).map(lines => lines.join("\n")).join("\n\n")
+fn paragraph(take lines: List<Text>) -> List<Text> {
+  if not lines.is_empty() { lines.push("") }
+  lines
 }
 
-pub fn boot_report(booted: Boot, bus: WireSet, margin: Margin, tests_run: Int) -> Text {
+// Whether the last line gives the boot's verdict and speed, and any new settings are drawn.
+spec fn is_report_of(lines: [Text], booted: Boot, bus: WireSet, tests_run: Int) -> Bool {
+  lines.last() is some(line) and match booted {
+    :restored(settings) => line
+      == "Accepted the saved settings for {settings.speed.rate} MT/s after {tests_run} pattern tests."
+    :trained(training, _) => if training.outcome is :accepted(tuning) {
+      line == "Accepted {tuning.settings.speed.rate} MT/s after {tests_run} pattern tests."
+        and diagram.shows(lines, tuning.settings, bus)
+    } else {
+      line.starts_with("No speed was accepted")
+    }
+  }
+}
+
+// Returns the report's lines.
+pub fn boot_report(booted: Boot, bus: WireSet, margin: Margin, tests_run: Int) -> List<Text> {
+  proved require booted.covers(bus)
+  claim is_report_of(result, booted, bus, tests_run)
+
   match booted {
-    :restored(settings) => "Accepted the saved settings for {speed_name(settings.speed)} after {tests_run} pattern tests."
-    :trained(training, none) => training_report(training, bus, margin, tests_run)
-    :trained(training, some(shortfall)) =>
-      "Rejected the saved settings: {shortfall_text(shortfall)}.\n"
-        + training_report(training, bus, margin, tests_run)
+    :restored(settings) => [
+      "Accepted the saved settings for {speed_name(settings.speed)} after {tests_run} pattern tests.",
+    ]
+    :trained(training, stale) => {
+      var lines = List<Text>()
+      if stale is some(shortfall) {
+        lines.push("Rejected the saved settings: {shortfall_text(shortfall)}.")
+      }
+
+      lines
+        + paragraph(findings(training, bus))
+        + paragraph(margins(training, margin))
+        + [verdict(training, tests_run)]
+    }
   }
 }
 

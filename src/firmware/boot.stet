@@ -23,6 +23,15 @@ pub fn Boot.settings(self) -> Registers? {
   }
 }
 
+// Whether any newly accepted settings were trained on the whole of this bus.
+pub spec fn Boot.covers(self, bus: WireSet) -> Bool {
+  if self is :trained(training, _) and training.outcome is :accepted(_) {
+    training.survey.wires == bus and bus != 0
+  } else {
+    true
+  }
+}
+
 pub fn boot(saved: Registers?, bus: WireSet, margin: Margin) -> Boot uses Phy {
   // Whether they're saved or new, settings are used only if they passed during this boot.
   claim if result.settings() is some(settings) { passed_with_margin(settings, bus, margin) }
@@ -38,6 +47,8 @@ pub fn boot(saved: Registers?, bus: WireSet, margin: Margin) -> Boot uses Phy {
   claim if result is :trained(_, _) and result.settings() is some(settings) {
     was_confirmed(settings, bus, margin)
   }
+
+  claim result.covers(bus)
 
   // It finishes whatever the board answers. It can't use a heap, since memory doesn't work yet.
   // The exception is for the simulated board's count of tests, which isn't part of the firmware.

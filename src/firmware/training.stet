@@ -43,6 +43,8 @@ pub fn train(bus: WireSet, margin: Margin) -> Training uses Phy {
 
   claim any find_faults(searched) returned found { searched == bus and found == result.faults }
 
+  claim if result.outcome is :accepted(_) { result.survey.wires == bus and bus != 0 }
+
   // A speed is accepted only on a board that has no dead wire.
   claim if result.outcome is :accepted(_) { result.faults.unusable() == 0 }
 
