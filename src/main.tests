@@ -5,7 +5,8 @@ import server/scenarios {
   CommandResult, check_all_or_nothing, check_concurrent, read_file_bytes, run_command, write_file,
 }
 import firmware/wires { LaneCount }
-import ./samples { random_board, skewed_board }
+import ./oracle
+import ./samples { random_board, skewed_board, without_noise }
 
 const small: [u8] = embed "../boards/small.json"
 const broken: [u8] = embed "../boards/broken.json"
@@ -251,6 +252,53 @@ test "a board with nothing alive has no diagram" with scenarios {
         No speed was accepted after 2 pattern tests.
 
         """,
+    }
+  })
+}
+
+// Returns the numbers in the diagram's row for a wire or a strobe.
+fn figures(stdout: Str, name: Str) -> List<Int> {
+  row = stdout.lines().first_where(line => line.words().first() == name) else return []
+  row.words().filter_map(word => word.trim_suffix("+").to_int())
+}
+
+// The board has no noise, so the margins that are printed should be its own.
+fn expect_true_report(stdout: Str, board: Board, settings: Registers, ps: Int, mv: Int) {
+  Registers { speed, threshold, strobe_delays, wire_delays } = settings
+  expect stdout.count("Accepted") == 1 and stdout.contains("\nAccepted {speed.rate} MT/s after ")
+  expect stdout.contains("{speed.rate} MT/s, with the threshold at {40 + 15 * threshold} mV:\n")
+  for wire in 0..8 * board.lanes.size {
+    phase = strobe_delays[wire / 8] - wire_delays[wire]
+    timing = oracle.timing_window(board, wire, speed, threshold) else panic("the eye is shut")
+    voltage = oracle.voltage_window(board, wire, speed, phase) else panic("the eye is shut")
+    (early, late) = (5 * (phase - timing.low), 5 * (timing.high - phase))
+    (low, high) = (15 * (threshold - voltage.low), 15 * (voltage.high - threshold))
+    expect min(early, late) >= ps and min(low, high) >= mv
+    expect figures(stdout, "DQS{wire / 8}") == [strobe_delays[wire / 8]]
+    expect figures(stdout, "DQ{wire}") == [wire_delays[wire], early, late, low, high]
+  }
+}
+
+test "the exit code, the report, the saved settings and the board all agree" (
+  seed: u64,
+  lanes: LaneCount,
+) with scenarios {
+  var rng = random.new(seed)
+  board = without_noise(random_board(edit rng, lanes))
+  (ps, mv) = (rng.between(0, 330), rng.between(0, 400))
+  with_boards(() => {
+    write_file("board.json", json.encode(board))
+    command = "board.json --settings s --time-margin {ps} --voltage-margin {mv}"
+    run = run_command(command)
+    if read_file_bytes("s") is some(file) {
+      settings = saved.decode(file) else panic("the saved settings are damaged")
+      expect run.exit_code == 0
+      expect_true_report(run.stdout, board, settings, ps, mv)
+      expect run_command(command) == CommandResult {
+        stdout: "Accepted the saved settings for {settings.speed.rate} MT/s after 5 pattern tests.\n",
+      }
+    } else {
+      expect run.exit_code == 1 and not run.stdout.contains("Accepted")
     }
   })
 }
