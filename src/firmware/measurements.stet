@@ -74,6 +74,9 @@ fn measure_beside(
   wires: WireSet,
   margin: Margin,
 ) -> Measurements? {
+  // No threshold makes an eye wider than a bit.
+  if 2 * margin.taps > start.speed.bit_taps() { return none }
+
   for threshold in [thresholds.middle() + 1, thresholds.middle() - 1] {
     (low, high) = (threshold - margin.steps, threshold + margin.steps)
     if low < thresholds.low or high > thresholds.high { continue }

@@ -37,7 +37,13 @@ test "a board with ordinary skew takes little over a hundred tests, however wide
 }
 
 test "other margins take about as many" {
-  (taps, steps, mean, most) = each((0, 0, 165, 188), (2, 16, 114, 136), (16, 2, 143, 149))
+  (taps, steps, mean, most) = each(
+    (0, 0, 165, 188),
+    (2, 16, 114, 136),
+    (16, 2, 143, 149),
+    (40, 4, 160, 164),
+    (58, 4, 115, 118),
+  )
   cost(Margin { taps, steps }, (edit rng) => skewed_board(edit rng, 8)).expect_within(mean, most)
 }
 
