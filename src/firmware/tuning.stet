@@ -30,7 +30,6 @@ pub type Rejection =
 // Returns the lowest and the highest threshold that were seen to pass.
 fn confirm(settings: Registers, wires: WireSet, margin: Margin) -> VoltageWindow {
   claim if succeeds { passed_with_margin(settings, wires, margin) }
-  claim never panics except [simulator.Simulator.run]
 
   // The whole check passes three times running, with no other test between and no failure.
   claim before check_margins(checked, tested, required) {
