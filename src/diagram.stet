@@ -91,14 +91,6 @@ spec fn shows_delays(lines: [Text], settings: Registers, wire: Wire) -> Bool {
   }
 }
 
-proof fn delays_stay_shown(first: [Text], second: [Text], settings: Registers) {
-  claim every wire in 0..64 {
-    if shows_delays(first, settings, wire) or shows_delays(second, settings, wire) {
-      shows_delays(first + second, settings, wire)
-    }
-  }
-}
-
 // Returns a row for the strobe, and one for each of its wires that's in `wires`.
 fn lane_rows(axes: [Axis], settings: Registers, wires: WireSet, lane: Lane) -> List<Text> {
   claim every wire in 8 * lane..8 * lane + 8 {
@@ -109,7 +101,6 @@ fn lane_rows(axes: [Axis], settings: Registers, wires: WireSet, lane: Lane) -> L
 
   var rows: List<Text> = [label("DQS{lane}", settings.strobe_delays[lane])]
   for wire in first_wire(lane)..first_wire(lane) + wires_per_lane {
-    invariant rows.size > 0 and rows[0] == label("DQS{lane}", settings.strobe_delays[lane])
     invariant every done in 8 * lane..wire {
       if has(wires, done) {
         any row in rows {
@@ -171,12 +162,9 @@ pub fn draw(
       if has(wires, wire) { shows_delays(lines, settings, wire) }
     }
 
-    rows = lane_rows(axes, settings, wires, lane)
-    proof delays_stay_shown(lines, rows, settings)
-    lines.append(rows)
+    lines.append(lane_rows(axes, settings, wires, lane))
   }
 
-  proof delays_stay_shown(lines, [key], settings)
   lines.push(key)
   lines
 }
