@@ -127,6 +127,10 @@ pub fn boot_report(booted: Boot, bus: WireSet, margin: Margin, tests_run: Int) -
   proved require booted.covers(bus)
   claim is_report_of(result, booted, bus, tests_run)
 
+  // The exit code goes by `settings`, so the two can't disagree.
+  claim result.last() is some(line)
+    and line.starts_with("Accepted") == (booted.settings() is not none)
+
   match booted {
     :restored(settings) => [
       "Accepted the saved settings for {speed_name(settings.speed)} after {tests_run} pattern tests.",
