@@ -64,7 +64,16 @@ fn measure_within(
 ) -> Measurements {
   settings = Registers { ..start, threshold: Threshold(thresholds.middle()) }
   reject_if_hopeless(settings, wires, margin) catch Shortfall(e) { fail Rejection.failed_check(e) }
-  Measurements { thresholds, timing: edges.timing_windows(settings, wires, settings.phases()) }
+  timing = edges.timing_windows(settings, wires, settings.phases())
+
+  if not any_cut_off(timing, wires) { return Measurements { thresholds, timing } }
+
+  // A wire whose eye is cut off was off center, which lowers the shared window. It may be moved
+  // later, so the window isn't trusted to rule out the thresholds nearest its middle.
+  reach = min(margin.steps + 2, min(settings.threshold, phy.max_threshold - settings.threshold))
+  low = min(thresholds.low, settings.threshold - reach)
+  high = max(thresholds.high, settings.threshold + reach)
+  Measurements { thresholds: Window { low, high }, timing }
 }
 
 // Returns measurements a step from the middle threshold, if the wires have the timing margin there.
@@ -79,7 +88,8 @@ fn measure_beside(
 
   for threshold in [thresholds.middle() + 1, thresholds.middle() - 1] {
     (low, high) = (threshold - margin.steps, threshold + margin.steps)
-    if low < thresholds.low or high > thresholds.high { continue }
+    if not (thresholds.low <= threshold <= thresholds.high) { continue }
+    if low < 0 or high > phy.max_threshold { continue }
     measured = measure_within(start, Window { low, high }, wires, margin) catch _ { continue }
     if measured.fits(wires, margin) { return measured }
   }
@@ -96,7 +106,7 @@ fn measure(start: Registers, wires: WireSet, margin: Margin) -> Measurements {
   // be worth twice that to a wire that's short on both sides.
   height = thresholds.high - thresholds.low
   measured = measure_within(start, thresholds, wires, margin) catch rejection {
-    if height > margin.taps + 1 { fail rejection }
+    if not (2 * margin.steps <= height <= margin.taps + 1) { fail rejection }
     return measure_beside(start, thresholds, wires, margin) else fail rejection
   }
 
@@ -176,17 +186,18 @@ fn Measurements.with_headroom(
 // Returns where these wires, which failed with `settings`, are likeliest to pass at its threshold.
 // Returns none if one of them can't.
 fn tallest_phases(settings: Registers, wires: WireSet, timing: Windows) -> [Phase; max_wires]? {
-  var cut_off: WireSet = 0
+  var phases = edges.middles(timing), cut_off: WireSet = 0
   for wire, window in timing {
     if not has(wires, wire) { continue }
     if window.is_cut_off() {
       cut_off |= only(wire)
     } else if settings.phase(wire) == window.middle() {
-      return none
+      // A window with an even number of phases has a second middle, which may be the taller.
+      if (window.high - window.low) % 2 == 0 { return none }
+      phases[wire] = min(window.middle() + 1, max_phase)
     }
   }
 
-  var phases = edges.middles(timing)
   if cut_off == 0 { return phases }
 
   sighting = coarse.sweep_phases(settings.speed, settings.threshold, cut_off, 1)

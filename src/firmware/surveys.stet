@@ -22,9 +22,9 @@ pub fn survey(speed: Speed, wires: WireSet, margin: Margin) -> Survey uses phy.P
   }
 }
 
-fn Survey.is_cut_off(self) -> Bool {
-  for wire, window in @timing {
-    if has(@wires, wire) and window.is_cut_off() { return true }
+fn any_cut_off(timing: Windows, wires: WireSet) -> Bool {
+  for wire, window in timing {
+    if has(wires, wire) and window.is_cut_off() { return true }
   }
 
   false
@@ -44,7 +44,7 @@ fn Survey.centered(self) -> WireSet {
 // every speed, so an earlier survey usually gives them without a test.
 fn Survey.at_speed(self, speed: Speed, margin: Margin) -> Survey {
   if speed == @settings.speed { return self }
-  if @is_cut_off() {
+  if any_cut_off(@timing, @wires) {
     fresh = survey(speed, @wires, margin)
     if fresh.wires != @wires { fail Rejection.no_eye(@wires & ~fresh.wires) }
     return fresh

@@ -90,3 +90,19 @@ test "wires that barely fit one strobe are measured closely enough for a small m
   expect_speed([lane(141.0, 139.0, 205.0)], Margin { taps: 0, steps: 1 }, :mt2400)
   expect_speed([lane(49.0, 74.0, 117.0)], Margin { taps: 0, steps: 2 }, :mt4000)
 }
+
+// Each of these was once left at a slower speed, which few boards in 100,000 were.
+fn expect_no_faster_speed_for(seed: Int, margin: Margin) {
+  var rng = random.new(seed)
+  expect_no_faster_speed(without_noise(random_board(edit rng, 1 + seed % 8)), margin)
+}
+
+test "a threshold is still tried if only an off-center wire ruled out its margin" {
+  (seed, taps, steps) = each((74_430, 1, 1), (120_548, 3, 2), (128_731, 1, 25))
+  expect_no_faster_speed_for(seed, Margin { taps, steps })
+}
+
+test "a wire is tried at both middles of its window" {
+  (seed, taps, steps) = each((23_005, 0, 10), (224_146, 1, 10))
+  expect_no_faster_speed_for(seed, Margin { taps, steps })
+}
