@@ -147,12 +147,21 @@ fn run(options: Options) -> Bool {
 fn main() -> u8 {
   // These are the exit codes that README.md gives. `cli` has its own, for a wrong option or --help.
   claim (cli.read<Options> failed _ and boot never called) or match result {
-    0 => any boot returned booted { booted.settings() is not none } and io.save never failed
+    0 => run returned true
+      and io.save never failed
+      and any boot returned booted { booted.settings() is not none }
     1 => any boot returned booted { booted.settings() is none }
     2 => boot never called
     3 => io.save failed _
     else => false
   }
+
+  // The claims of `run` are about the options that were given, and cover all that a boot prints.
+  claim before run(given) {
+    any cli.read<Options> returned options { identical(options, given) }
+  }
+
+  claim never uses Stdout except [run, cli.read, cli.report]
 
   // There's one boot at most, so all the claims that speak of a boot speak of the same one.
   claim boot.boot.calls.size <= 1

@@ -64,7 +64,7 @@ pub fn tune(known: Survey, speed: Speed, margin: Margin) -> Tuning fails Rejecti
 
   // Settings that have failed are never checked again, in the hope of kinder noise.
   claim before confirm(settings, _, _) {
-    every confirm(refused, _, _) failed _ { refused != settings }
+    settings.speed == speed and every confirm(refused, _, _) failed _ { refused != settings }
   }
 
   wires = known.wires
