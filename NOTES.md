@@ -7,6 +7,11 @@
 - **How much margin is required?** The spec gives no figure. It's 30 ps and 60 mV on each side,
   unless the command line says otherwise.
 - **Is "a threshold voltage" one for the whole bus?** It's taken to be, so all wires share it.
+- **How many tests is rule 7 worth?** Only a sweep of every threshold at each rejected speed could
+  make sure of it, and the aim is few tests. So the search can still fall short. Without noise it
+  did on 1 of 500,000 generated boards: `random_board` with seed 1,123,979 and 4 lanes, at 14 taps
+  and 3 steps. With noise it did on about 1 in 10,000 with the default margins, and on about 15 in
+  10,000 with margins of three taps and steps or less.
 
 ## Rules that must always hold
 1. A speed is accepted only if every wire passed a test at the chosen setting, and at the required
@@ -23,6 +28,7 @@
   counts as not met. In time, it's tested by moving the strobes.
 - "Comfortably" in rule 7 means with a tap and a step to spare in the worst noise. The search is a
   sample of a noisy board, so an unlucky run may still settle for the next speed down.
+- The trainer is told how many lanes are fitted, since a missing one looks like a dead strobe.
 - A broken wire is described as stuck low or high. A dead strobe hides any faults of its lane's data
   wires, which are reported as untested.
 - A wire that passes the steady patterns, but has no passing region at the slowest speed, isn't
@@ -36,3 +42,5 @@
 - If a strobe and its wires differ by more than about 50 mm, their passing regions run off the end of
   the delay lines. Each speed is then searched afresh, which can take thousands of tests, and more
   for a smaller margin.
+- If a lane's wires differ by more than about 23 mm, their own delay lines can't center them all.
+  They then share the margin, and training takes a few times as many tests.
