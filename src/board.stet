@@ -28,7 +28,7 @@ pub data Board {
     "stuck_high names a wire that the board doesn't have",
     dead_strobes.all(lane => lane < lanes.size),
     "dead_strobes names a lane that the board doesn't have",
-    not stuck_low.any(wire => stuck_high.has(wire)), "a wire can't be stuck both low and high"
+    not Set.of(stuck_low).has_any(Set.of(stuck_high)), "a wire can't be stuck both low and high"
 
 Board is Json
 

@@ -5,7 +5,7 @@
 // then draws fresh noise for each wire, so a point near the rim of an eye passes only sometimes.
 import random
 import firmware/phy { Pattern, Phase, Phy, Registers, Speed, Threshold }
-import firmware/wires { Wire, WireSet, lane_of, wires_per_lane }
+import firmware/wires { Wire, WireSet, has, lane_of, wires_per_lane }
 import ./board { Board }
 
 const flight_ps_per_mm = 6.7
@@ -65,13 +65,23 @@ pub fn Eye.is_open_at(self, phase: Phase, threshold: Threshold, noise: Noise) ->
 
 pub type Simulator {
   board: Board,
+
+  // The board's lists can be of any length, so they're read only once.
+  stuck_low: WireSet,
+  stuck_high: WireSet,
+  unstrobed: WireSet,
+
   rng: random.Rng,
   pub readonly registers: Registers = Registers {},
   pub readonly tests_run: Size = 0,
 }
 
 pub fn Simulator.new(take board: Board, seed: u64) -> Simulator {
-  Simulator { board, rng: random.new(seed) }
+  var stuck_low: WireSet = 0, stuck_high: WireSet = 0, unstrobed: WireSet = 0
+  for wire in board.stuck_low { stuck_low |= wires.only(wire) }
+  for wire in board.stuck_high { stuck_high |= wires.only(wire) }
+  for lane in board.dead_strobes { unstrobed |= wires.whole_lane(lane) }
+  Simulator { board, stuck_low, stuck_high, unstrobed, rng: random.new(seed) }
 }
 
 fn Simulator.draw_noise(edit self) -> Noise {
@@ -83,9 +93,9 @@ fn Simulator.draw_noise(edit self) -> Noise {
 
 fn Simulator.passes(self, wire: Wire, pattern: Pattern, noise: Noise) -> Bool {
   // Without a strobe, nothing is captured at all.
-  if @board.dead_strobes.has(lane_of(wire)) { return false }
-  if @board.stuck_low.has(wire) { return pattern == :zeros }
-  if @board.stuck_high.has(wire) { return pattern == :ones }
+  if has(@unstrobed, wire) { return false }
+  if has(@stuck_low, wire) { return pattern == :zeros }
+  if has(@stuck_high, wire) { return pattern == :ones }
 
   eye = Eye(@board, wire, @registers.speed)
   threshold_mv = F64(phy.millivolts(@registers.threshold))
