@@ -221,6 +221,15 @@ test "settings never overwrite the board, and a failed save is reported" with sc
   })
 }
 
+// This is what `memtrain --settings *.json` becomes in a folder with two boards.
+test "settings never overwrite another board" with scenarios {
+  with_boards(() => {
+    run = run_command("--settings broken.json small.json")
+    expect read_file_bytes("broken.json") == broken
+    expect run.exit_code == 2 and run.stdout == ""
+  })
+}
+
 test "whatever fails, the saved settings are the old ones or the new ones" with scenarios {
   with_boards(() => {
     expect run_command("small.json --settings s").exit_code == 0
