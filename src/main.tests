@@ -230,6 +230,42 @@ test "settings never overwrite another board" with scenarios {
   })
 }
 
+type Contents = any_board | long_file | flipped_bit | cut_short | zeroed_block
+
+test "damaged settings are replaced, but a board or a long file is left alone" (
+  seed: u64,
+  retrain: Bool,
+) with scenarios {
+  var rng = random.new(seed)
+  contents = each(Contents.all)
+  var file = saved.encode(Registers { threshold: rng.below(64) })
+  match contents {
+    :any_board => file = json.encode(random_board(edit rng, 1 + rng.below(8))).into_bytes()
+    :long_file => file = List.filled_by(4097 + rng.below(3), _ => u8(rng.below(256)))
+    :flipped_bit => {
+      at = rng.below(file.size)
+      file[at] ^= u8(1) << rng.below(8)
+    }
+    :cut_short => file.truncate(rng.below(file.size))
+    :zeroed_block => file = List.filled(4096, u8(0))
+  }
+
+  with_boards(() => {
+    write_file("s", file)
+    run = run_command("small.json --settings s" + if retrain { " --retrain" } else { "" })
+    if contents is :any_board | :long_file {
+      expect run == CommandResult {
+        exit_code: 2,
+        stderr: "memtrain: --settings names a file that holds something else\n",
+      }
+
+      expect read_file_bytes("s") == file
+    } else {
+      expect run.exit_code == 0 and run_command("small.json --settings s") == restored
+    }
+  })
+}
+
 test "whatever fails, the saved settings are the old ones or the new ones" with scenarios {
   with_boards(() => {
     expect run_command("small.json --settings s").exit_code == 0
