@@ -37,8 +37,8 @@
 - If no speed passes, the diagram shows the timing at the slowest speed, without voltage.
 - Saved settings that pass are kept, even if the board could now go faster, and no diagram is drawn.
 - A boot that accepts no speed leaves the settings file as it was.
-- Any file named by `--settings` that doesn't hold settings counts as damaged and is replaced, except
-  the board's own file, which is refused.
+- `--settings` refuses a file that holds a board, or has more than 4,096 bytes. Any other file that
+  doesn't hold settings counts as damaged, and is replaced.
 - If a strobe and its wires differ by more than about 50 mm, their passing regions run off the end of
   the delay lines. Each speed is then searched afresh, which can take thousands of tests, and more
   for a smaller margin.

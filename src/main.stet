@@ -66,19 +66,36 @@ fn read_board(file: cli.File) -> Board {
   board.parse(source) catch e { fail Failure.bad_input("{file}: {e}") }
 }
 
-// Returns none if there's no such file yet.
+// Settings take about 100 bytes, and damage might fill out their block on the disk.
+const max_settings_bytes = 4096
+
+fn is_board(file: [u8]) -> Bool {
+  _ = board.parse(file) catch _ { return false }
+  true
+}
+
+// Returns none if there's no such file yet. The file may be replaced, so this refuses one that
+// can't have been settings.
 fn read_settings_file(file: cli.File, board_file: cli.File) -> List<u8>? {
-  is_board = io.is_same_file(file.path(), board_file.path()) catch e {
+  is_own_board = io.is_same_file(file.path(), board_file.path()) catch e {
     fail Failure.bad_input("{e}")
   }
 
-  if is_board {
+  if is_own_board {
     fail Failure.bad_input("--settings names the board's own file")
   }
 
-  io.read(file.path()) catch e {
-    if e.reason is :missing { none } else { fail Failure.bad_input("{e}") }
+  something_else = Failure.bad_input("--settings names a file that holds something else")
+  contents = io.read(file.path(), max_bytes: max_settings_bytes) catch e {
+    match e.reason {
+      :missing => return none
+      :too_large => fail something_else
+      else => fail Failure.bad_input("{e}")
+    }
   }
+
+  if is_board(contents) { fail something_else }
+  contents
 }
 
 fn settings_to_check(options: Options) -> Registers? {
