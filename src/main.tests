@@ -6,7 +6,7 @@ import server/scenarios {
 }
 import firmware/wires { LaneCount }
 import ./oracle
-import ./samples { random_board, skewed_board, without_noise }
+import ./samples { even_board, random_board, skewed_board, without_noise }
 
 const small: [u8] = embed "../boards/small.json"
 const broken: [u8] = embed "../boards/broken.json"
@@ -151,6 +151,25 @@ test "no speed is accepted with a wire that can't be trained, or too little marg
 
     demanding = run_command("small.json --time-margin 400")
     expect demanding.exit_code == 1 and demanding.stdout.count("Rejected") == 7
+  })
+}
+
+// One lane needs a high threshold to clear its noise, and the other a low one for its loss.
+fn noisy_and_lossy(noise_mv: F64, length_mm: F64) -> Board {
+  var board = even_board(2)
+  board.lanes[0].noise_mv = noise_mv
+  board.lanes[1].strobe_mm = length_mm
+  board.lanes[1].wires_mm = [length_mm; 8]
+  board
+}
+
+test "wires that need another threshold aren't said to have no passing region" with scenarios {
+  with_boards(() => {
+    write_file("board.json", json.encode(noisy_and_lossy(380.0, 700.0)))
+    run = run_command("board.json --voltage-margin 30")
+    expect run.exit_code == 1
+    expect run.stdout.lines().first()
+      == "Alive, but no threshold was found that suits the other wires too: DQ8-DQ15."
   })
 }
 
