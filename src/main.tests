@@ -4,6 +4,7 @@ import random
 import server/scenarios {
   CommandResult, check_all_or_nothing, check_concurrent, read_file_bytes, run_command, write_file,
 }
+import firmware/phy { Speed }
 import firmware/wires { LaneCount }
 import ./oracle
 import ./samples { even_board, random_board, skewed_board, without_noise }
@@ -170,6 +171,29 @@ test "wires that need another threshold aren't said to have no passing region" w
     expect run.exit_code == 1
     expect run.stdout.lines().first()
       == "Alive, but no threshold was found that suits the other wires too: DQ8-DQ15."
+  })
+}
+
+test "no passing region is said to be missing at a speed that each lane could run at alone" (
+  seed: u64,
+) with scenarios {
+  var rng = random.new(seed)
+  var board = noisy_and_lossy(250.0 + 150.0 * rng.float(), 350.0 + 400.0 * rng.float())
+
+  // An eye that's cut off is searched for again at each speed.
+  if rng.below(2) == 0 { board.lanes[0].strobe_mm = 110.0 }
+  margin = Margin { taps: rng.between(2, 6), steps: rng.between(1, 2) }
+  with_boards(() => {
+    write_file("board.json", json.encode(board))
+    stdout = run_command(
+      "board.json --time-margin {5 * margin.taps} --voltage-margin {15 * margin.steps}"
+    ).stdout
+    for speed in Speed.all {
+      if board.lanes.all(lane => oracle.can_run(Board { lanes: [lane] }, speed, margin)) {
+        expect not stdout.contains("Alive, but no passing region")
+        expect not stdout.contains("{speed.rate} MT/s: no passing region")
+      }
+    }
   })
 }
 
