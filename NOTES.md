@@ -32,7 +32,8 @@
 - A broken wire is described as stuck low or high. A dead strobe hides any faults of its lane's data
   wires, which are reported as untested.
 - A wire that passes the steady patterns, but has no passing region at the slowest speed, isn't
-  called dead. It's named and left out, and as with a dead wire, no speed is accepted.
+  called dead. It's named and left out, and as with a dead wire, no speed is accepted. So is one
+  that can't share a threshold with most of the others, and the report says which it was.
 - A rejected speed names the wires that failed the first test to rule it out. Others may be short too.
 - If no speed passes, the diagram shows the timing at the slowest speed, without voltage.
 - Saved settings that pass are kept, even if the board could now go faster, and no diagram is drawn.

@@ -68,9 +68,16 @@ fn rejection_text(rejection: Rejection) -> Text {
 // Says what was wrong with the board, and with each speed that was rejected.
 fn findings(training: Training, bus: WireSet) -> List<Text> {
   var lines = fault_lines(training.faults)
-  unseen = bus & ~training.faults.unusable() & ~training.survey.wires
-  if unseen != 0 {
-    lines.push("Alive, but no passing region was found: {wire_names(unseen)}.")
+  eyeless = training.survey.eyeless
+  if eyeless != 0 {
+    lines.push("Alive, but no passing region was found: {wire_names(eyeless)}.")
+  }
+
+  apart = bus & ~training.faults.unusable() & ~training.survey.wires & ~eyeless
+  if apart != 0 {
+    lines.push(
+      "Alive, but no threshold was found that suits the other wires too: {wire_names(apart)}."
+    )
   }
 
   for speed in reverse Speed.all {

@@ -56,9 +56,9 @@ pub fn sweep_phases(
 }
 
 // Returns the first threshold at which all the wires are seen, or else the one that showed the
-// most.
-pub fn find_eyes(speed: Speed, wires: WireSet, margin: Margin) -> Sighting {
-  claim result.seen & ~wires == 0
+// most. It also returns the wires that weren't seen at any.
+pub fn find_eyes(speed: Speed, wires: WireSet, margin: Margin) -> (Sighting, WireSet) {
+  claim result.0.seen & ~wires == 0
 
   // A healthy board shows up in the first few points of the wide grid. The fine grid can't step
   // over an eye that holds the margin, since that has room for half of the margin in both
@@ -66,17 +66,18 @@ pub fn find_eyes(speed: Speed, wires: WireSet, margin: Margin) -> Sighting {
   wide = Grid { taps: speed.bit_taps() / 3, steps: 16 }
   fine = Grid { taps: max(margin.taps, 1), steps: max(margin.steps, 1) }
 
-  var best = Sighting { threshold: phy.middle_threshold }
+  var best = Sighting { threshold: phy.middle_threshold }, eyeless = wires
   for grid in [wide, fine] {
     for n in 0..stride_count(max_threshold, grid.steps) {
-      if best.seen == wires { return best }
+      if best.seen == wires { return (best, eyeless) }
       threshold = Threshold.of(phy.middle_threshold + outward(n) * grid.steps) else continue
       sighting = sweep_phases(speed, threshold, wires, grid.taps)
+      eyeless &= ~sighting.seen
       if sighting.seen.count_ones() > best.seen.count_ones() { best = sighting }
     }
   }
 
-  best
+  (best, eyeless)
 }
 
 // Returns a threshold at which all the wires pass with the delays of `settings`. It tries the

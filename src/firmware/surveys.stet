@@ -6,19 +6,27 @@ part of tuning
 const survey_error = 2
 
 // The timing windows of `wires`, and settings that are centered in them as far as they can be.
-pub data Survey { wires: WireSet, settings: Registers, timing: Windows }
+pub data Survey {
+  wires: WireSet,
+  settings: Registers,
+  timing: Windows,
 
-// Finds the wires' eyes, starting from no knowledge of the board. It leaves out any that has none.
+  // These were left out for having no eye. Any others that were left out need another threshold.
+  eyeless: WireSet,
+}
+
+// Finds the eyes of as many wires as can share a threshold, from no knowledge of the board.
 pub fn survey(speed: Speed, wires: WireSet, margin: Margin) -> Survey uses phy.Phy {
   claim result.wires & ~wires == 0
 
-  sighting = coarse.find_eyes(speed, wires, margin)
+  (sighting, eyeless) = coarse.find_eyes(speed, wires, margin)
   start = Registers { speed, threshold: sighting.threshold }
   timing = edges.timing_windows(start, sighting.seen, sighting.phases)
   Survey {
     wires: sighting.seen,
     settings: align(start, sighting.seen, timing, margin.taps),
     timing,
+    eyeless,
   }
 }
 
@@ -46,7 +54,8 @@ fn Survey.at_speed(self, speed: Speed, margin: Margin) -> Survey {
   if speed == @settings.speed { return self }
   if any_cut_off(@timing, @wires) {
     fresh = survey(speed, @wires, margin)
-    if fresh.wires != @wires { fail Rejection.no_eye(@wires & ~fresh.wires) }
+    if fresh.eyeless != 0 { fail Rejection.no_eye(fresh.eyeless) }
+    if fresh.wires != @wires { fail Rejection.no_shared_threshold }
     return fresh
   }
 
@@ -57,7 +66,7 @@ fn Survey.at_speed(self, speed: Speed, margin: Margin) -> Survey {
   }
 
   settings = align(Registers { ..@settings, speed }, @wires, timing, margin.taps)
-  Survey { wires: @wires, settings, timing }
+  Survey { ..self, settings, timing }
 }
 
 // Returns delays that should be centered at this speed, or as near to that as each lane allows.
