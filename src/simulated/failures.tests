@@ -55,3 +55,9 @@ test "a wire that has failed at the margin in training isn't accepted there" {
   seed = each(1032, 28)
   _ = boot_without_failure(ordinary_board(seed), seed)
 }
+
+// The seeds are fixed, since NOTES.md doesn't promise this of every run.
+test "nor is one on a thousand other boards" {
+  margin = each(usual, Margin { taps: 14, steps: 2 })
+  for seed in 0..1000 { _ = boot_without_failure(ordinary_board(seed), seed, margin) }
+}
