@@ -19,6 +19,12 @@ pub data Window { low: Phase, high: Phase }
 pub type Windows = [Window; max_wires]
 pub type VoltageWindow = Window where 0 <= it.low <= max_threshold and 0 <= it.high <= max_threshold
 
+pub const every_phase: Windows = [Window { low: min_phase, high: max_phase }; max_wires]
+
+pub fn Window.overlap(self, other: Window) -> Window {
+  Window { low: max(@low, other.low), high: min(@high, other.high) }
+}
+
 pub fn Window.middle(self) -> Phase { (@low + @high).floor_div(2) }
 
 pub spec fn Window.is_within(self, outer: Window) -> Bool {
@@ -42,6 +48,12 @@ pub fn Window.above(self, point: Int) -> Window? {
 
 pub fn Window.below(self, point: Int) -> Window? {
   if point <= @low { none } else { Window { low: @low, high: min(@high, point - 1) } }
+}
+
+// Cuts off a point that failed, and all that's beyond it as seen from the points that `passed`.
+pub fn Window.cut(edit self, failure: Int, passed: Window) {
+  if @low <= failure < passed.low { @low = failure + 1 }
+  if passed.high < failure <= @high { @high = failure - 1 }
 }
 
 // Just past the end of a register's range counts as failing.
@@ -119,7 +131,14 @@ fn next_test(settings: Registers, brackets: Brackets, leader: Wire) -> Registers
   registers
 }
 
-fn bisect_phases(settings: Registers, take brackets: Brackets) -> Brackets {
+// A test can find a wire failing where it has passed before. So every failure is also cut from
+// `unfailed`, whether or not it's inside the wire's bracket.
+fn bisect_phases(
+  settings: Registers,
+  passed: Windows,
+  edit unfailed: Windows,
+  take brackets: Brackets,
+) -> Brackets {
   for leader in 0..max_wires {
     while brackets[leader].is_open() {
       // Whatever the answer is, it halves the leader's bracket.
@@ -129,6 +148,7 @@ fn bisect_phases(settings: Registers, take brackets: Brackets) -> Brackets {
       failed = probe(registers, :stress)
       for wire in 0..max_wires {
         brackets[wire].narrow(registers.phase(wire), not has(failed, wire))
+        if has(failed, wire) { unfailed[wire].cut(registers.phase(wire), passed[wire]) }
       }
     }
   }
@@ -144,19 +164,33 @@ pub fn timing_windows(
   passing: [Phase; max_wires],
   reach: Taps = 0,
 ) -> Windows uses phy.Phy {
+  var passed = every_phase, unfailed = every_phase
+  for wire, phase in passing {
+    passed[wire] = Window {
+      low: max(phase - reach, min_phase),
+      high: min(phase + reach, max_phase),
+    }
+  }
+
   // A point that's more than a bit away from a passing one is known to fail, without a test.
   too_far = Int(settings.speed.bit_taps()) + 1
-  early = bisect_phases(settings, brackets_for(wires, wire => {
-    earliest = max(passing[wire] - reach, min_phase)
-    Bracket { passing: earliest, failing: max(earliest - too_far, min_phase - 1) }
+  early = bisect_phases(settings, passed, edit unfailed, brackets_for(wires, wire => {
+    Bracket { passing: passed[wire].low, failing: max(passed[wire].low - too_far, min_phase - 1) }
   }))
 
-  late = bisect_phases(settings, brackets_for(wires, wire => {
-    latest = min(passing[wire] + reach, max_phase)
-    Bracket { passing: latest, failing: min(early[wire].passing + too_far, max_phase + 1) }
+  late = bisect_phases(settings, passed, edit unfailed, brackets_for(wires, wire => {
+    Bracket {
+      passing: passed[wire].high,
+      failing: min(early[wire].passing + too_far, max_phase + 1),
+    }
   }))
 
-  windows_between(early, late)
+  var windows = windows_between(early, late)
+  for wire, window in unfailed {
+    if has(wires, wire) { windows[wire] = windows[wire].overlap(window) }
+  }
+
+  windows
 }
 
 spec fn Bracket.is_of_thresholds(self) -> Bool {

@@ -8,10 +8,8 @@ data Measurements {
 
   // The phases at which each wire may have the voltage margin. They're measured only for a wire
   // that has failed it away from the middle of its eye.
-  headroom: Windows = every_phase,
+  headroom: Windows = edges.every_phase,
 }
-
-const every_phase: Windows = [Window { low: min_phase, high: max_phase }; max_wires]
 
 // Whether the measurements leave room for the margin around these settings. If the thresholds have
 // none anywhere, the check is left to say which wires are short of it.
@@ -47,12 +45,13 @@ fn shared_thresholds(start: Registers, wires: WireSet, margin: Margin) -> Voltag
 }
 
 // A wire that fails on both sides can't be helped by moving it. Two tests show that, where finding
-// the edges would take a dozen.
-fn reject_if_hopeless(settings: Registers, wires: WireSet, margin: Margin) {
+// the edges would take a dozen. Otherwise this returns the wires that failed early, and late.
+fn reject_if_hopeless(settings: Registers, wires: WireSet, margin: Margin) -> (WireSet, WireSet) {
   early = failures_at(settings, margin, :earlier) & wires
-  if early == 0 { return }
-  both = failures_at(settings, margin, :later) & early
-  if both != 0 { fail Rejection.too_narrow(both) }
+  if early == 0 { return (0, 0) }
+  late = failures_at(settings, margin, :later) & wires
+  if early & late != 0 { fail Rejection.too_narrow(early & late) }
+  (early, late)
 }
 
 // Finds the timing edges at the middle of these thresholds, where the wires pass with `start`.
@@ -63,8 +62,17 @@ fn measure_within(
   margin: Margin,
 ) -> Measurements {
   settings = Registers { ..start, threshold: Threshold(thresholds.middle()) }
-  reject_if_hopeless(settings, wires, margin) catch Shortfall(e) { fail Rejection.failed_check(e) }
-  timing = edges.timing_windows(settings, wires, settings.phases())
+  (early, late) = reject_if_hopeless(settings, wires, margin) catch Shortfall(e) {
+    fail Rejection.failed_check(e)
+  }
+
+  // Those failures stand, even if noise lets the same points through while the edges are found.
+  var timing = edges.timing_windows(settings, wires, settings.phases())
+  for wire, phase in settings.phases() {
+    passed = Window { low: phase, high: phase }
+    if has(early, wire) { timing[wire].cut(phase - margin.taps, passed) }
+    if has(late, wire) { timing[wire].cut(phase + margin.taps, passed) }
+  }
 
   if not any_cut_off(timing, wires) { return Measurements { thresholds, timing } }
 
@@ -176,8 +184,7 @@ fn Measurements.with_headroom(
     // The phase that failed is left out, even if noise has let it through since.
     phase = settings.phase(wire)
     beyond = try if window.middle() > phase { window.above(phase) } else { window.below(phase) }
-    edit headroom = refined.headroom[wire]
-    headroom = Window { low: max(headroom.low, beyond.low), high: min(headroom.high, beyond.high) }
+    refined.headroom[wire] = refined.headroom[wire].overlap(beyond)
   }
 
   if refined.fits(wires, margin) { refined } else { none }
