@@ -26,9 +26,14 @@ Recorder is Phy {
 }
 
 // Boots the board, and expects that no wire has failed within the margin of what it accepts.
-fn boot_without_failure(board: Board, seed: Int, margin: Margin = usual) -> Registers {
+fn boot_without_failure(
+  board: Board,
+  seed: Int,
+  margin: Margin = usual,
+  saved: Registers? = none,
+) -> Registers {
   var recorder = Recorder { simulator: Simulator(board, u64(seed)) }
-  booted = with Phy = edit recorder { boot(none, whole_bus(board.lane_count()), margin) }
+  booted = with Phy = edit recorder { boot(saved, whole_bus(board.lane_count()), margin) }
   settings = booted.settings() else panic("the board is a healthy one")
   for (tested, failed) in recorder.tests {
     if tested.speed != settings.speed { continue }
@@ -60,4 +65,9 @@ test "a wire that has failed at the margin in training isn't accepted there" {
 test "nor is one on a thousand other boards" {
   margin = each(usual, Margin { taps: 14, steps: 2 })
   for seed in 0..1000 { _ = boot_without_failure(ordinary_board(seed), seed, margin) }
+}
+
+test "a wire that fails the saved settings' check isn't trained back to the same point" {
+  board = ordinary_board(743)
+  _ = boot_without_failure(board, 744, saved: boot_without_failure(board, 743))
 }
