@@ -1,11 +1,11 @@
 // What the firmware does at each boot: check any saved settings, and train only if it has to.
 pub module
 
-import ./margin { Margin, Shortfall, check_margins, never_failed, passed_with_margin }
+import ./margin { Margin, Shortfall, check_margins, never_failed, passed_with_margin, samples_alike }
 import ./phy { Phy, Registers }
 import ./training { Training, train }
 import ./tuning { was_confirmed }
-import ./wires { WireSet }
+import ./wires { WireSet, has }
 
 pub type Boot =
   | restored(Registers)
@@ -46,6 +46,13 @@ pub fn boot(saved: Registers?, bus: WireSet, margin: Margin) -> Boot uses Phy {
 
   claim if result is :trained(_, _) and result.settings() is some(settings) {
     was_confirmed(settings, bus, margin)
+  }
+
+  // A wire that failed the saved settings' check isn't given the same sample point again.
+  claim if result is :trained(_, some(:failed(_, failed))) and result.settings() is some(settings) {
+    saved is some(refused) and every wire in 0..64 {
+      if has(failed, wire) { not samples_alike(refused, settings, wire) }
+    }
   }
 
   claim result.covers(bus)

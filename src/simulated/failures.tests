@@ -62,9 +62,13 @@ test "a wire that has failed at the margin in training isn't accepted there" {
 }
 
 // The seeds are fixed, since NOTES.md doesn't promise this of every run.
-test "nor is one on a thousand other boards" {
+test "nor is one on a thousand other boards, at the first boot or at later ones" {
   margin = each(usual, Margin { taps: 14, steps: 2 })
-  for seed in 0..1000 { _ = boot_without_failure(ordinary_board(seed), seed, margin) }
+  for seed in 0..1000 {
+    board = ordinary_board(seed)
+    saved = boot_without_failure(board, seed, margin)
+    for later in 1..=8 { _ = boot_without_failure(board, seed + later, margin, saved) }
+  }
 }
 
 test "a wire that fails the saved settings' check isn't trained back to the same point" {
