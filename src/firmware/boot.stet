@@ -1,11 +1,12 @@
 // What the firmware does at each boot: check any saved settings, and train only if it has to.
 pub module
 
-import ./margin { Margin, Shortfall, check_margins, never_failed, passed_with_margin, samples_alike }
+import ./margin { Margin, Shortfall, check_margins, never_failed, passed_with_margin }
 import ./phy { Phy, Registers }
+import ./refusal { Refusal }
 import ./training { Training, train }
 import ./tuning { was_confirmed }
-import ./wires { WireSet, has }
+import ./wires { WireSet }
 
 pub type Boot =
   | restored(Registers)
@@ -49,10 +50,10 @@ pub fn boot(saved: Registers?, bus: WireSet, margin: Margin) -> Boot uses Phy {
   }
 
   // A wire that failed the saved settings' check isn't given the same sample point again.
-  claim if result is :trained(_, some(:failed(_, failed))) and result.settings() is some(settings) {
-    saved is some(refused) and every wire in 0..64 {
-      if has(failed, wire) { not samples_alike(refused, settings, wire) }
-    }
+  claim if result is :trained(_, some(:failed(point, failed)))
+      and result.settings() is some(settings) {
+    saved is some(refused)
+      and Refusal { settings: refused, point, wires: failed }.is_heeded_by(settings, bus)
   }
 
   claim result.covers(bus)
@@ -65,7 +66,8 @@ pub fn boot(saved: Registers?, bus: WireSet, margin: Margin) -> Boot uses Phy {
 
   settings = saved else return :trained(train(bus, margin), none)
   check_margins(settings, bus, margin) catch shortfall {
-    return :trained(train(bus, margin), shortfall)
+    :failed(point, failed) = shortfall else return :trained(train(bus, margin), shortfall)
+    return :trained(train(bus, margin, Refusal { settings, point, wires: failed }), shortfall)
   }
 
   :restored(settings)

@@ -2,7 +2,7 @@
 pub module
 
 import ./phy { Phy, Registers, StrobeDelay, Threshold, max_strobe_delay, max_threshold, probe }
-import ./wires { Wire, WireSet, max_lanes }
+import ./wires { WireSet, max_lanes }
 
 // A margin can be at most half of its register's range, since it's needed on both sides.
 pub const max_taps = max_strobe_delay / 2
@@ -51,14 +51,6 @@ pub spec fn passed_with_margin(settings: Registers, wires: WireSet, margin: Marg
 // Whether none of these wires has failed any test.
 pub spec fn never_failed(wires: WireSet) -> Bool {
   every probe returned failed { failed & wires == 0 }
-}
-
-// Whether this wire is sampled at the same speed, threshold and phase with both settings.
-pub spec fn samples_alike(a: Registers, b: Registers, wire: Wire) -> Bool {
-  a.speed == b.speed
-    and a.threshold == b.threshold
-    and a.strobe_delays[wire / 8] - a.wire_delays[wire]
-      == b.strobe_delays[wire / 8] - b.wire_delays[wire]
 }
 
 spec fn is_within_reach(settings: Registers, margin: Margin) -> Bool {

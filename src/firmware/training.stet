@@ -4,6 +4,7 @@ pub module
 import ./continuity { Faults, find_faults }
 import ./margin { Margin, passed_with_margin }
 import ./phy { Phy, Speed }
+import ./refusal { Refusal }
 import ./tuning { Rejection, Survey, Tuning, survey, tune, was_confirmed }
 import ./wires { WireSet }
 
@@ -23,15 +24,19 @@ pub data Training {
   outcome: Outcome,
 }
 
-pub fn train(bus: WireSet, margin: Margin) -> Training uses Phy {
+pub fn train(bus: WireSet, margin: Margin, refusal: Refusal? = none) -> Training uses Phy {
   claim if result.outcome is :accepted(tuning) { passed_with_margin(tuning.settings, bus, margin) }
   claim if result.outcome is :accepted(tuning) { was_confirmed(tuning.settings, bus, margin) }
   claim if result.outcome is :accepted(tuning) {
     last Phy.load(loaded) returned _ and loaded == tuning.settings
   }
 
+  claim if result.outcome is :accepted(tuning) and refusal is some(refused) {
+    refused.is_heeded_by(tuning.settings, bus)
+  }
+
   // Each speed is tuned once at most, and only when all the faster ones have been rejected.
-  claim before tune(_, speed, _) {
+  claim before tune(_, speed, _, _) {
     tune.calls.size == Speed.all.size - 1 - Int(speed) and tune never returned _
   }
 
@@ -60,7 +65,7 @@ pub fn train(bus: WireSet, margin: Margin) -> Training uses Phy {
   if known.wires == 0 { return training }
 
   for speed in reverse Speed.all {
-    tuning = tune(known, speed, margin) catch rejection {
+    tuning = tune(known, speed, margin, refusal) catch rejection {
       training.rejections[Int(speed)] = rejection
       continue
     }

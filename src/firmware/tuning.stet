@@ -8,6 +8,7 @@ import ./coarse
 import ./edges { VoltageWindow, Window, Windows }
 import ./margin { Margin, Shortfall, check_margins, failures_at, never_failed, passed_with_margin }
 import ./phy { Phase, Registers, Speed, Threshold, max_phase, min_phase, probe }
+import ./refusal { Refusal }
 import ./wires { WireSet, has, lane_of, max_wires, only }
 
 // New settings are checked more often than saved ones, so that few get through on lucky noise and
@@ -57,10 +58,14 @@ pub spec fn was_confirmed(settings: Registers, wires: WireSet, margin: Margin) -
 }
 
 // Tunes the wires of an earlier survey for this speed.
-pub fn tune(known: Survey, speed: Speed, margin: Margin) -> Tuning fails Rejection uses phy.Phy {
+pub fn tune(known: Survey, speed: Speed, margin: Margin, refusal: Refusal? = none) -> Tuning
+    fails Rejection uses phy.Phy {
   claim if succeeds { passed_with_margin(result.settings, known.wires, margin) }
   claim if succeeds { was_confirmed(result.settings, known.wires, margin) }
   claim if succeeds { result.settings.speed == speed }
+  claim if succeeds and refusal is some(refused) {
+    refused.is_heeded_by(result.settings, known.wires)
+  }
 
   // Settings that have failed are never checked again, in the hope of kinder noise.
   claim before confirm(settings, _, _) {
@@ -74,7 +79,10 @@ pub fn tune(known: Survey, speed: Speed, margin: Margin) -> Tuning fails Rejecti
     invariant every confirm(refused, _, _) failed _ { not measured.allow(refused, wires, margin) }
 
     settings = measured.center(speed, wires, margin)
-    passing = confirm(settings, wires, margin) catch shortfall {
+    passing = {
+      if refusal is some(refused) { refused.check(settings, wires, margin) }
+      confirm(settings, wires, margin)
+    } catch shortfall {
       if corrections >= max_corrections { fail Rejection.failed_check(shortfall) }
       measured = measured.without(settings, wires, margin, shortfall)
         else fail Rejection.failed_check(shortfall)
