@@ -106,3 +106,14 @@ test "a wire is tried at both middles of its window" {
   (seed, taps, steps) = each((23_005, 0, 10), (224_146, 1, 10))
   expect_no_faster_speed_for(seed, Margin { taps, steps })
 }
+
+// The thresholds that all the wires share are centered on the lossiest lane's eyes.
+test "a skewed lane is tried at the thresholds that suit it" {
+  expect_speed([lane(0.0, 33.0, 74.0), lane(70.0, 108.0, 135.0)], usual, :mt4000)
+  expect_no_faster_speed_for(1_123_979, Margin { taps: 14, steps: 3 })
+}
+
+test "so is a lane whose eyes are cut off" {
+  lanes = [lane(0.0, 113.0, 113.0), lane(300.0, 300.0, 300.0)]
+  expect_speed(lanes, Margin { taps: 18, steps: 1 }, :mt1600)
+}
