@@ -42,6 +42,19 @@ pub fn skewed_board(edit rng: random.Rng, lanes: LaneCount, spread_mm: F64 = 20.
   board
 }
 
+// The lanes have nothing in common. Any may be lossy, or near the limit of what its delays reach.
+pub fn unlike_lanes_board(edit rng: random.Rng, lanes: LaneCount) -> Board {
+  var board = even_board(lanes)
+  for edit lane in board.lanes {
+    shortest_mm = 20.0 + rng.float() * 250.0
+    spread_mm = rng.float() * 60.0
+    lane.strobe_mm = max(shortest_mm + (rng.float() - 0.7) * 120.0, 0.0)
+    for edit length in lane.wires_mm { length = shortest_mm + rng.float() * spread_mm }
+  }
+
+  board
+}
+
 pub fn without_noise(take board: Board) -> Board {
   for edit lane in board.lanes {
     lane.jitter_ps = 0.0

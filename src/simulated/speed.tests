@@ -6,7 +6,7 @@ import firmware/training { train }
 import firmware/wires { whole_bus }
 import /src/board { Board, LaneLayout }
 import /src/oracle
-import /src/samples { even_board, random_board, without_noise }
+import /src/samples { even_board, random_board, unlike_lanes_board, without_noise }
 import /src/simulator { Simulator }
 
 const usual = Margin { taps: 6, steps: 4 }
@@ -48,6 +48,17 @@ test "nor does it when one margin is much larger than the other" {
     var rng = random.new(seed)
     board = without_noise(random_board(edit rng, 1 + seed % 8))
     expect_no_faster_speed(board, Margin { taps, steps })
+  }
+}
+
+test "nor does it when the lanes are of quite different lengths" {
+  set_time_limit(120s)
+  is_usual = each(true, false)
+  for seed in 0..750 {
+    var rng = random.new(seed)
+    board = unlike_lanes_board(edit rng, 2 + seed % 2)
+    margin = if is_usual { usual } else { Margin { taps: rng.below(31), steps: rng.below(26) } }
+    expect_no_faster_speed(board, margin)
   }
 }
 
