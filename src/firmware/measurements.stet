@@ -118,10 +118,14 @@ fn measure(start: Registers, wires: WireSet, margin: Margin) -> Measurements {
     return measure_beside(start, thresholds, wires, margin) else fail rejection
   }
 
-  a_tap_less = Margin { ..margin, taps: max(margin.taps - 1, 0) }
-  is_near_miss = measured.fits(wires, a_tap_less) and not measured.fits(wires, margin)
-  if not is_near_miss or height > 2 * (margin.taps + 1) { return measured }
-  measure_beside(start, thresholds, wires, margin) else measured
+  if measured.fits(wires, margin) { return measured }
+
+  is_near_miss = measured.fits(wires, Margin { ..margin, taps: max(margin.taps - 1, 0) })
+  if is_near_miss and height <= 2 * (margin.taps + 1) {
+    if measure_beside(start, thresholds, wires, margin) is some(beside) { return beside }
+  }
+
+  measure_further_out(start, thresholds, measured.timing, wires, margin) else measured
 }
 
 // The headroom needs no timing margin, so it's widened by what `align` will keep clear.

@@ -1,12 +1,14 @@
 // Finds the best settings for one speed, or the reason that there are none.
 pub module
 
-part measurements, surveys
+part measurements, reach, surveys
 
 import ./align { align, short_of_margin }
 import ./coarse
 import ./edges { VoltageWindow, Window, Windows }
-import ./margin { Margin, Shortfall, check_margins, failures_at, never_failed, passed_with_margin }
+import ./margin {
+  Margin, Shortfall, check_margins, failures_at, max_taps, never_failed, passed_with_margin,
+}
 import ./phy { Phase, Registers, Speed, Threshold, max_phase, min_phase, probe }
 import ./refusal { Refusal }
 import ./wires { WireSet, has, lane_of, max_wires, only }
