@@ -128,3 +128,10 @@ test "so is a lane whose eyes are cut off" {
   lanes = [lane(0.0, 113.0, 113.0), lane(300.0, 300.0, 300.0)]
   expect_speed(lanes, Margin { taps: 18, steps: 1 }, :mt1600)
 }
+
+// The survey first sees these boards' eyes at their rims, where a pass is a matter of luck.
+test "a failure beside a lucky pass doesn't hide the eye beyond it" {
+  seed = each(100_213, 101_242, 103_075)
+  var rng = random.new(seed)
+  expect_no_faster_speed(random_board(edit rng, 1 + seed % 8), usual, u64(seed))
+}
