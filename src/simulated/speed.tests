@@ -6,7 +6,7 @@ import firmware/training { train }
 import firmware/wires { whole_bus }
 import /src/board { Board, LaneLayout }
 import /src/oracle
-import /src/samples { even_board, random_board, unlike_lanes_board, without_noise }
+import /src/samples { even_board, random_board, skewed_board, unlike_lanes_board, without_noise }
 import /src/simulator { Simulator }
 
 const usual = Margin { taps: 6, steps: 4 }
@@ -59,6 +59,19 @@ test "nor does it when the lanes are of quite different lengths" {
     board = unlike_lanes_board(edit rng, 2 + seed % 2)
     margin = if is_usual { usual } else { Margin { taps: rng.below(31), steps: rng.below(26) } }
     expect_no_faster_speed(board, margin)
+  }
+}
+
+test "nor does it when jitter blurs much of each eye" {
+  for seed in 0..300 {
+    var rng = random.new(seed)
+    var board = skewed_board(edit rng, 4)
+    for edit layout in board.lanes {
+      layout.jitter_ps = 100.0 + 100.0 * rng.float()
+      layout.strobe_mm += 30.0 * rng.float()
+    }
+
+    expect_no_faster_speed(board, usual, u64(seed))
   }
 }
 
