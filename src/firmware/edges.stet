@@ -158,11 +158,15 @@ fn bisect_phases(
 
 // Finds each wire's window of phases, at the speed and threshold of `settings`. Each wire has
 // passed there at its phase in `passing`, and `reach` taps to each side of that.
+//
+// If those phases are well inside the eyes, `is_centered` keeps the windows clear of every failure
+// that's seen. From the rim of a noisy eye, that could cut off the eye itself.
 pub fn timing_windows(
   settings: Registers,
   wires: WireSet,
   passing: [Phase; max_wires],
   reach: Taps = 0,
+  is_centered: Bool = false,
 ) -> Windows uses phy.Phy {
   var passed = every_phase, unfailed = every_phase
   for wire, phase in passing {
@@ -187,7 +191,7 @@ pub fn timing_windows(
 
   var windows = windows_between(early, late)
   for wire, window in unfailed {
-    if has(wires, wire) { windows[wire] = windows[wire].overlap(window) }
+    if is_centered and has(wires, wire) { windows[wire] = windows[wire].overlap(window) }
   }
 
   windows

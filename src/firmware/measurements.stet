@@ -67,7 +67,7 @@ fn measure_within(
   }
 
   // Those failures stand, even if noise lets the same points through while the edges are found.
-  var timing = edges.timing_windows(settings, wires, settings.phases())
+  var timing = edges.timing_windows(settings, wires, settings.phases(), is_centered: true)
   for wire, phase in settings.phases() {
     passed = Window { low: phase, high: phase }
     if has(early, wire) { timing[wire].cut(phase - margin.taps, passed) }

@@ -99,7 +99,13 @@ pub fn tune(known: Survey, speed: Speed, margin: Margin, refusal: Refusal? = non
     timing = if settings.threshold == timed_at {
       measured.timing
     } else {
-      edges.timing_windows(settings, wires, settings.phases(), reach: margin.taps)
+      edges.timing_windows(
+        settings,
+        wires,
+        settings.phases(),
+        reach: margin.taps,
+        is_centered: true,
+      )
     }
 
     return Tuning { settings, timing, voltage }

@@ -49,7 +49,7 @@ test "other margins take about as many" {
 
 // Such wires can't all be tested at the middles of their brackets at once.
 test "wires that are further apart than their delay lines reach take three times as many" {
-  cost(usual, (edit rng) => skewed_board(edit rng, 8, spread_mm: 35.0)).expect_within(378, 698)
+  cost(usual, (edit rng) => skewed_board(edit rng, 8, spread_mm: 35.0)).expect_within(385, 698)
 }
 
 type Damage = stuck_wires | dead_strobe | long_wire | long_strobe
