@@ -148,3 +148,8 @@ test "a failure beside a lucky pass doesn't hide the eye beyond it" {
   var rng = random.new(seed)
   expect_no_faster_speed(random_board(edit rng, 1 + seed % 8), usual, u64(seed))
 }
+
+test "a threshold isn't ruled out by the wires of a skewed lane, which can be moved" {
+  var rng = random.new(16_101)
+  expect_no_faster_speed(unlike_lanes_board(edit rng, 3), Margin { taps: 0, steps: 18 })
+}
