@@ -153,3 +153,22 @@ test "a threshold isn't ruled out by the wires of a skewed lane, which can be mo
   var rng = random.new(16_101)
   expect_no_faster_speed(unlike_lanes_board(edit rng, 3), Margin { taps: 0, steps: 18 })
 }
+
+test "a skewed lane and a lossy one get the largest voltage margin that leaves them room" {
+  set_time_limit(120s)
+  for seed in 0..150 {
+    var rng = random.new(seed)
+    var skewed = lane(80.0, 0.0, 0.0)
+    for edit length in skewed.wires_mm { length = 50.0 + 70.0 * rng.float() }
+    lossy_mm = 150.0 + 150.0 * rng.float()
+    board = Board { lanes: [skewed, lane(lossy_mm, lossy_mm, lossy_mm)] }
+    (taps, speed) = (rng.below(4), Speed.all[rng.below(3)])
+    steps = List.filled_by(31, n => n).partition_point(n => {
+      oracle.can_run(board, speed, Margin { taps: taps + 1, steps: n + 1 })
+    })
+
+    if steps == 0 { continue }
+    accepted = accepted_speed(board, Margin { taps, steps: steps - 1 })
+    expect accepted is some(found) and found.rate >= speed.rate
+  }
+}
