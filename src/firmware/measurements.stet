@@ -74,11 +74,15 @@ fn measure_within(
     if has(late, wire) { timing[wire].cut(phase + margin.taps, passed) }
   }
 
-  if not any_cut_off(timing, wires) { return Measurements { thresholds, timing } }
+  aligned = align(settings, wires, timing, margin.taps)
+  if not any_cut_off(timing, wires) and centered(aligned, wires, timing) == wires {
+    return Measurements { thresholds, timing }
+  }
 
-  // A wire whose eye is cut off was off center, which lowers the shared window. It may be moved
-  // later, so the window isn't trusted to rule out the thresholds nearest its middle.
-  reach = min(margin.steps + 2, min(settings.threshold, phy.max_threshold - settings.threshold))
+  // A wire was off center, since its eye is cut off or its lane is skewed, and that narrows the
+  // shared window. It may be moved later, so the window isn't trusted to rule out the thresholds
+  // nearest its middle.
+  reach = min(margin.steps + 4, min(settings.threshold, phy.max_threshold - settings.threshold))
   low = min(thresholds.low, settings.threshold - reach)
   high = max(thresholds.high, settings.threshold + reach)
   Measurements { thresholds: Window { low, high }, timing }

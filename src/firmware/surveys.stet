@@ -39,14 +39,16 @@ fn any_cut_off(timing: Windows, wires: WireSet) -> Bool {
 }
 
 // Returns the wires that are sampled at the middles of their windows.
-fn Survey.centered(self) -> WireSet {
-  var centered: WireSet = 0
-  for wire, window in @timing {
-    if @settings.phase(wire) == window.middle() { centered |= only(wire) }
+fn centered(settings: Registers, wires: WireSet, timing: Windows) -> WireSet {
+  var found: WireSet = 0
+  for wire, window in timing {
+    if settings.phase(wire) == window.middle() { found |= only(wire) }
   }
 
-  centered & @wires
+  found & wires
 }
+
+fn Survey.centered(self) -> WireSet { centered(@settings, @wires, @timing) }
 
 // Returns the windows to expect at this speed. A wire's bits begin to arrive at the same time at
 // every speed, so an earlier survey usually gives them without a test.
