@@ -99,6 +99,16 @@ fn read_settings_file(file: cli.File, board_file: cli.File) -> List<u8>? {
 }
 
 fn settings_to_check(options: Options) -> Registers? {
+  claim if succeeds {
+    if options.retrain or options.settings is none {
+      result is none
+    } else {
+      any read_settings_file returned contents {
+        if contents is some(file) { result == saved.decode(file) } else { result is none }
+      }
+    }
+  }
+
   file = try read_settings_file(try options.settings, options.board)
   if options.retrain { return none }
 
@@ -115,6 +125,11 @@ fn run(options: Options) -> Bool {
       and required.steps * threshold_step_mv >= options.voltage_margin
       and any read_board returned layout { tested == wires.whole_bus(layout.lanes.size) }
   }
+
+  claim before boot(candidate, _, _) { settings_to_check returned candidate }
+
+  // A boot is called off only for a file that can't be used.
+  claim if fails :bad_input(_) { read_board failed _ or read_settings_file failed _ }
 
   // The answer is whether the boot ended with settings.
   claim if succeeds {
@@ -168,7 +183,7 @@ fn main() -> u8 {
       and io.save never failed
       and any boot returned booted { booted.settings() is not none }
     1 => any boot returned booted { booted.settings() is none }
-    2 => boot never called
+    2 => run failed _ and boot never called
     3 => io.save failed _
     else => false
   }

@@ -49,6 +49,13 @@ pub fn boot(saved: Registers?, bus: WireSet, margin: Margin) -> Boot uses Phy {
     was_confirmed(settings, bus, margin)
   }
 
+  // It trains only if there are no saved settings or they've failed, and reports what it found.
+  claim if result is :trained(training, stale) {
+    (stale is none) == (saved is none)
+      and (saved is none or any check_margins(checked, _, _) failed _ { saved == checked })
+      and any train(trained, _, _) returned found { trained == bus and found == training }
+  }
+
   // A wire that failed the saved settings' check isn't given the same sample point again.
   claim if result is :trained(_, some(:failed(point, failed)))
       and result.settings() is some(settings) {

@@ -35,6 +35,11 @@ pub fn train(bus: WireSet, margin: Margin, refusal: Refusal? = none) -> Training
     refused.is_heeded_by(tuning.settings, bus)
   }
 
+  // The report says that the other wires pass, though the speed can't be accepted.
+  claim if result.outcome is :incomplete(tuning) {
+    passed_with_margin(tuning.settings, result.survey.wires, margin)
+  }
+
   // Each speed is tuned once at most, and only when all the faster ones have been rejected.
   claim before tune(_, speed, _, _) {
     tune.calls.size == Speed.all.size - 1 - Int(speed) and tune never returned _
