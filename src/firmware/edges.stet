@@ -236,7 +236,17 @@ fn bisect_thresholds(settings: Registers, wires: WireSet, start: Bracket) -> Bra
 
       threshold = Threshold(brackets[leader].middle())
       failed = probe(Registers { ..settings, threshold }, :stress)
-      for wire in 0..max_wires { brackets[wire].narrow(threshold, not has(failed, wire)) }
+      spec before = brackets[leader]
+      for wire in 0..max_wires {
+        // The prover can find this for itself, but not on every run.
+        invariant if wire <= leader {
+          brackets[leader] == before
+        } else {
+          brackets[leader].gap() < before.gap()
+        }
+
+        brackets[wire].narrow(threshold, not has(failed, wire))
+      }
     }
   }
 
