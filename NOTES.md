@@ -9,17 +9,18 @@
 - **Is "a threshold voltage" one for the whole bus?** It's taken to be, so all wires share it.
 - **Is one clean check enough on a noisy board?** A pass is a sample. On ordinary boards, about 1
   in 60 new settings fail the next boot's check, and are trained again. A failure of saved settings,
-  or one that's seen while timing edges are measured, rules its point out for that boot. One that's
-  seen in the coarse grid or the search for a threshold doesn't, so up to 3 in 1,000 noisy boards
-  are accepted at a point that has failed once. Ruling out all of those needs a table of failures,
-  at 147 KB a speed. The other choice is more confirmations, at five tests each.
+  or one that's seen while a speed's timing edges are measured, rules its point out for that boot.
+  One that's seen in the survey or the search for a threshold doesn't, so up to 3 in 1,000 noisy
+  boards are accepted at a point that has failed once. Ruling out all of those needs a table of
+  failures, at 147 KB a speed. The other choice is more confirmations, at five tests each.
 - **How many tests is rule 7 worth?** Only a sweep of every threshold at each rejected speed could
   make sure of it, and the aim is few tests. So the search can still fall short. Without noise it
   did on 5 of 360,000 generated boards, such as `unlike_lanes_board` with seed 227,804, 2 lanes and
   the default margins. With noise it did on 1 to 10 in 10,000 with the default margins, and on up to
   40 in 10,000 with margins of three taps and steps or less. Some of those got no speed at all.
 - **Should saved settings be kept if the board could go faster?** They are, since finding out takes
-  a training. So after one boot with `--time-margin 200`, boots without it stay slow until `--retrain`.
+  a training. So after one boot with `--time-margin 200`, boots without it stay slow until
+  `--retrain`.
 - **Should the search give up sooner on an eye that's nearly out of reach?** It tries a grid as fine
   as the margin at every speed, so that no usable eye is missed. With no margin that can take
   130,000 tests, as many as a full sweep. A coarser grid would refuse some boards that can run.
