@@ -14,6 +14,7 @@ pub data LaneLayout {
   wires_mm: [Amount; wires_per_lane],
   jitter_ps: Amount,  // the furthest that noise moves an edge, in either direction
   noise_mv: NoiseMv,  // the furthest that noise moves a level, in either direction
+  spare_mm: Amount? = none,
 }
 
 pub data Board {
@@ -21,6 +22,7 @@ pub data Board {
   stuck_low: List<Wire> = [],
   stuck_high: List<Wire> = [],
   dead_strobes: List<Lane> = [],
+  dead_spares: List<Lane> = [],  // These lanes' spares are stuck low.
 }
   where stuck_low.all(wire => wire < lanes.size * wires_per_lane),
     "stuck_low names a wire that the board doesn't have",
@@ -28,6 +30,8 @@ pub data Board {
     "stuck_high names a wire that the board doesn't have",
     dead_strobes.all(lane => lane < lanes.size),
     "dead_strobes names a lane that the board doesn't have",
+    dead_spares.all(lane => lane < lanes.size and lanes[lane].spare_mm is not none),
+    "dead_spares names a lane that has no spare",
     not Set.of(stuck_low).has_any(Set.of(stuck_high)), "a wire can't be stuck both low and high"
 
 Board is Json

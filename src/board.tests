@@ -35,3 +35,14 @@ test "impossible lengths and noise are refused" {
   expect refusal(board_text(1).replace(", 57.5", "")).contains("wires_mm")
   expect refusal(board_text(1).replace("20}", "501}")).contains("must be 0 to 500")
 }
+
+test "a lane may have a spare, and only a spare that's there can be dead" {
+  with_spare = lane.replace("20}", `20, "spare_mm": 49.5}`)
+  source = `{"lanes": [` + "{lane}, {with_spare}" + `], "dead_spares": [1, 1]}`
+  board = parse(source)
+  expect board.lanes[0].spare_mm is none and board.lanes[1].spare_mm == 49.5
+  expect board.dead_spares == [1, 1]
+  expect refusal(source.replace("1, 1]", each("1, 0]", "2]"))).contains("has no spare")
+  expect refusal(source.replace("1, 1]", each("-1]", "8]"))).contains("dead_spares")
+  expect refusal(source.replace("49.5", "-1")).contains("can't be negative")
+}

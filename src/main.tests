@@ -352,7 +352,7 @@ fn figures(stdout: Str, name: Str) -> List<Int> {
 
 // The board has no noise, so the margins that are printed should be its own.
 fn expect_true_report(stdout: Str, board: Board, settings: Registers, ps: Int, mv: Int) {
-  Registers { speed, threshold, strobe_delays, wire_delays } = settings
+  Registers { speed, threshold, strobe_delays, wire_delays, wiring: _ } = settings
   expect stdout.count("Accepted") == 1 and stdout.contains("\nAccepted {speed.rate} MT/s after ")
   expect stdout.contains("{speed.rate} MT/s, with the threshold at {40 + 15 * threshold} mV:\n")
   for wire in 0..8 * board.lanes.size {

@@ -6,7 +6,7 @@
 import random
 import firmware/phy { Pattern, Phase, Phy, Registers, Speed, Threshold }
 import firmware/wires { Wire, WireSet, has, lane_of, wires_per_lane }
-import ./board { Board }
+import ./board { Board, LaneLayout }
 
 const flight_ps_per_mm = 6.7
 const shortest_edge_ps = 40.0
@@ -39,7 +39,10 @@ pub fn Eye.new(board: Board, wire: Wire, speed: Speed) -> Eye {
   require lane_of(wire) < board.lanes.size
 
   lane = board.lanes[lane_of(wire)]
-  length_mm = lane.wires_mm[wire % wires_per_lane]
+  Eye.of_length(lane, lane.wires_mm[wire % wires_per_lane], speed)
+}
+
+fn Eye.of_length(lane: LaneLayout, length_mm: F64, speed: Speed) -> Eye {
   exposure = length_mm * F64(speed.rate) / 1000.0
   arrival_ps = F64(phy.receiver_delay_ps) + (length_mm - lane.strobe_mm) * flight_ps_per_mm
 
@@ -70,6 +73,7 @@ pub type Simulator {
   stuck_low: WireSet,
   stuck_high: WireSet,
   unstrobed: WireSet,
+  with_dead_spare: WireSet,
 
   rng: random.Rng,
   pub readonly registers: Registers = Registers {},
@@ -78,10 +82,12 @@ pub type Simulator {
 
 pub fn Simulator.new(take board: Board, seed: u64) -> Simulator {
   var stuck_low: WireSet = 0, stuck_high: WireSet = 0, unstrobed: WireSet = 0
+  var with_dead_spare: WireSet = 0
   for wire in board.stuck_low { stuck_low |= wires.only(wire) }
   for wire in board.stuck_high { stuck_high |= wires.only(wire) }
   for lane in board.dead_strobes { unstrobed |= wires.whole_lane(lane) }
-  Simulator { board, stuck_low, stuck_high, unstrobed, rng: random.new(seed) }
+  for lane in board.dead_spares { with_dead_spare |= wires.whole_lane(lane) }
+  Simulator { board, stuck_low, stuck_high, unstrobed, with_dead_spare, rng: random.new(seed) }
 }
 
 fn Simulator.draw_noise(edit self) -> Noise {
@@ -94,10 +100,19 @@ fn Simulator.draw_noise(edit self) -> Noise {
 fn Simulator.passes(self, wire: Wire, pattern: Pattern, noise: Noise) -> Bool {
   // Without a strobe, nothing is captured at all.
   if has(@unstrobed, wire) { return false }
-  if has(@stuck_low, wire) { return pattern == :zeros }
-  if has(@stuck_high, wire) { return pattern == :ones }
 
-  eye = Eye(@board, wire, @registers.speed)
+  eye = if @registers.wiring.is_on_spare(wire) {
+    // A spare that isn't fitted reads low, as a dead one does.
+    lane = @board.lanes[lane_of(wire)]
+    length_mm = lane.spare_mm else return pattern == :zeros
+    if has(@with_dead_spare, wire) { return pattern == :zeros }
+    Eye.of_length(lane, length_mm, @registers.speed)
+  } else {
+    if has(@stuck_low, wire) { return pattern == :zeros }
+    if has(@stuck_high, wire) { return pattern == :ones }
+    Eye(@board, wire, @registers.speed)
+  }
+
   threshold_mv = F64(phy.millivolts(@registers.threshold))
   match pattern {
     :zeros => low_mv + eye.noise_mv * noise.voltage < threshold_mv

@@ -51,3 +51,29 @@ test "each fault fails its own patterns, and so does a missing lane" {
     expect ~probe(Registers {}, :stress) == 0xfd_fe
   }
 }
+
+test "a spare has its own length, and the delay line of the wire that it stands in for" {
+  var board = Board { ..even_board(1), stuck_high: [2] }, registers = Registers {}
+  board.lanes[0].spare_mm = 65.0
+  registers.wire_delays[2] = 10
+  expect passing_strobes(board, 2, registers) == []
+
+  registers.wiring.lanes[0] = :spare_for(2)
+  expect passing_strobes(board, 2, registers) == span(93, 212)
+  expect passing_strobes(board, 3, registers) == span(63, 182)
+}
+
+test "a dead or missing spare is stuck low once it's put in, and a spare needs its strobe" {
+  var board = even_board(3), registers = Registers {}
+  board.lanes[0].spare_mm = 50.0
+  board.lanes[2].spare_mm = 50.0
+  board.dead_spares = [0]
+  board.dead_strobes = [2]
+  with Phy = Simulator(board, 1) {
+    expect ~probe(registers, :ones) == 0xff_ff
+
+    registers.wiring.lanes = [:spare_for(4); 8]
+    expect ~probe(registers, :zeros) == 0xff_ff
+    expect ~probe(registers, each(Pattern.ones, :stress)) == 0xef_ef
+  }
+}

@@ -8,6 +8,7 @@ pub module
 
 import bytes { Bytes }
 import ./wires { Wire, WireSet, lane_of, max_lanes, max_wires }
+import ./wiring { Wiring }
 
 // Delays are counted in taps.
 pub const tap_ps = 5
@@ -55,6 +56,7 @@ pub data Registers {
   threshold: Threshold = middle_threshold,
   strobe_delays: [StrobeDelay; max_lanes] = [128; max_lanes],
   wire_delays: [WireDelay; max_wires] = [0; max_wires],
+  wiring: Wiring = Wiring {},
 }
 
 pub Registers is Bytes { is_saved = true }

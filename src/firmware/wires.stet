@@ -7,6 +7,7 @@ pub const max_wires = max_lanes * wires_per_lane
 
 pub type Lane = Int where 0 <= it < max_lanes
 pub type Wire = Int where 0 <= it < max_wires
+pub type Position = Int where 0 <= it < wires_per_lane  // of a wire in its lane
 pub type LaneCount = Int where 1 <= it <= max_lanes
 
 // Bit n stands for wire n, so each lane has one byte.

@@ -1,0 +1,14 @@
+// Which of the board's wires carry the data. Each lane has a register for that.
+pub module
+
+import ./wires { Position, Wire, lane_of, max_lanes, wires_per_lane }
+
+pub type Route =
+  | as_built
+  | spare_for(Position)  // The spare takes over that wire's name and delay line.
+
+pub data Wiring { lanes: [Route; max_lanes] = [:as_built; max_lanes] }
+
+pub fn Wiring.is_on_spare(self, wire: Wire) -> Bool {
+  @lanes[lane_of(wire)] is :spare_for(position) and position == wire % wires_per_lane
+}
