@@ -86,6 +86,7 @@ pub fn align(settings: Registers, wires: WireSet, windows: Windows, margin: Taps
   }
 
   claim result.speed == settings.speed and result.threshold == settings.threshold
+  claim result.wiring == settings.wiring
 
   var aligned = settings
   for lane in 0..max_lanes {

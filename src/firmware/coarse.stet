@@ -2,6 +2,7 @@
 import ./margin { Margin }
 import ./phy { Phase, Registers, Speed, Threshold, max_phase, max_threshold, min_phase, probe }
 import ./wires { WireSet, has, max_lanes, max_wires }
+import ./wiring { Wiring }
 
 // Each wire in `seen` has passed at this threshold, at its own phase.
 pub data Sighting {
@@ -21,29 +22,23 @@ fn outward(n: Size) -> Int {
 // How many outward strides it takes to cover a range of this length, from anywhere in it.
 fn stride_count(length: Size, stride: Stride) -> Int { 2 * (length / stride) + 1 }
 
-fn all_at(speed: Speed, threshold: Threshold, phase: Phase) -> Registers {
+fn all_at(settings: Registers, phase: Phase) -> Registers {
   strobe_delay = max(phase, 0)
   Registers {
-    speed,
-    threshold,
+    ..settings,
     strobe_delays: [strobe_delay; max_lanes],
     wire_delays: [strobe_delay - phase; max_wires],
   }
 }
 
-// Tries phases this far apart, until every wire has passed at one.
-pub fn sweep_phases(
-  speed: Speed,
-  threshold: Threshold,
-  wires: WireSet,
-  stride: Stride,
-) -> Sighting {
+// Tries phases this far apart in place of those of `settings`, until every wire has passed at one.
+pub fn sweep_phases(settings: Registers, wires: WireSet, stride: Stride) -> Sighting {
   claim result.seen & ~wires == 0
 
-  var sighting = Sighting { threshold }
+  var sighting = Sighting { threshold: settings.threshold }
   for n in 0..stride_count(max_phase - min_phase, stride) {
-    phase = Phase.of(speed.nominal_phase() + outward(n) * stride) else continue
-    newly_seen = ~probe(all_at(speed, threshold, phase), :stress) & wires & ~sighting.seen
+    phase = Phase.of(settings.speed.nominal_phase() + outward(n) * stride) else continue
+    newly_seen = ~probe(all_at(settings, phase), :stress) & wires & ~sighting.seen
     for wire in 0..max_wires {
       if has(newly_seen, wire) { sighting.phases[wire] = phase }
     }
@@ -57,7 +52,12 @@ pub fn sweep_phases(
 
 // Returns the first threshold at which all the wires are seen, or else the one that showed the
 // most. It also returns the wires that weren't seen at any.
-pub fn find_eyes(speed: Speed, wires: WireSet, margin: Margin) -> (Sighting, WireSet) {
+pub fn find_eyes(
+  speed: Speed,
+  wiring: Wiring,
+  wires: WireSet,
+  margin: Margin,
+) -> (Sighting, WireSet) {
   claim result.0.seen & ~wires == 0
 
   // A healthy board shows up in the first few points of the wide grid. The fine grid can't step
@@ -71,7 +71,7 @@ pub fn find_eyes(speed: Speed, wires: WireSet, margin: Margin) -> (Sighting, Wir
     for n in 0..stride_count(max_threshold, grid.steps) {
       if best.seen == wires { return (best, eyeless) }
       threshold = Threshold.of(phy.middle_threshold + outward(n) * grid.steps) else continue
-      sighting = sweep_phases(speed, threshold, wires, grid.taps)
+      sighting = sweep_phases(Registers { speed, threshold, wiring }, wires, grid.taps)
       eyeless &= ~sighting.seen
       if sighting.seen.count_ones() > best.seen.count_ones() { best = sighting }
     }

@@ -9,7 +9,7 @@ fn Window.holds(self, point: Int) -> Bool { @low <= point <= @high }
 test "wide eyes near the nominal phase are found by the first test" {
   eyes = List.filled(8, Rectangle { phases: Window { low: 70, high: 170 } })
   with Phy = RectangleBoard { eyes } {
-    expect find_eyes(:mt1600, 0xff, required).0.seen == 0xff
+    expect find_eyes(:mt1600, Wiring {}, 0xff, required).0.seen == 0xff
     expect Phy.tests_run == 1
   }
 }
@@ -27,7 +27,7 @@ test "an eye with room for half of the margin is found anywhere" (
   }
 
   eyes = [Rectangle { phases: Window { low: 200, high: 230 } }, small]
-  (sighting, _) = with Phy = RectangleBoard { eyes } { find_eyes(speed, 0b11, required) }
+  (sighting, _) = with Phy = RectangleBoard { eyes } { find_eyes(speed, Wiring {}, 0b11, required) }
   expect sighting.seen == 0b11 and small.thresholds.holds(sighting.threshold)
   expect eyes[0].phases.holds(sighting.phases[0]) and small.phases.holds(sighting.phases[1])
 }
@@ -36,7 +36,7 @@ test "a wire with no eye is left out, and the others are still found" {
   open = Rectangle { phases: Window { low: 0, high: 50 }, thresholds: Window { low: 3, high: 9 } }
   shut = Rectangle { phases: Window { low: 1, high: 0 } }
   with Phy = RectangleBoard { eyes: [open, shut, open] } {
-    (sighting, eyeless) = find_eyes(:mt1600, 0b111, required)
+    (sighting, eyeless) = find_eyes(:mt1600, Wiring {}, 0b111, required)
     expect sighting.seen == 0b101 and eyeless == 0b010
   }
 }

@@ -32,6 +32,7 @@ spec fn passed_at(settings: Registers, wires: WireSet, taps: Int, steps: Int) ->
     pattern == :stress
       and failed & wires == 0
       and tested.speed == settings.speed
+      and tested.wiring == settings.wiring
       and tested.wire_delays == settings.wire_delays
       and tested.threshold == settings.threshold + steps
       and every lane in 0..8 {

@@ -154,10 +154,17 @@ fn Measurements.fits(self, wires: WireSet, margin: Margin) -> Bool {
   short_of_margin(align(Registers {}, wires, usable, margin.taps), wires, usable, margin.taps) == 0
 }
 
-fn Measurements.center(self, speed: Speed, wires: WireSet, margin: Margin) -> Registers {
+fn Measurements.center(
+  self,
+  speed: Speed,
+  wiring: Wiring,
+  wires: WireSet,
+  margin: Margin,
+) -> Registers {
   claim if succeeds { @allow(result, wires, margin) and result.speed == speed }
+  claim if succeeds { result.wiring == wiring }
 
-  start = Registers { speed, threshold: Threshold(@thresholds.middle()) }
+  start = Registers { speed, threshold: Threshold(@thresholds.middle()), wiring }
   usable = @usable_windows(margin)
   settings = align(start, wires, usable, margin.taps)
   short = short_of_margin(settings, wires, usable, margin.taps)
@@ -215,7 +222,7 @@ fn tallest_phases(settings: Registers, wires: WireSet, timing: Windows) -> [Phas
 
   if cut_off == 0 { return phases }
 
-  sighting = coarse.sweep_phases(settings.speed, settings.threshold, cut_off, 1)
+  sighting = coarse.sweep_phases(settings, cut_off, 1)
   if sighting.seen != cut_off { return none }
   for wire in 0..max_wires {
     if has(cut_off, wire) { phases[wire] = sighting.phases[wire] }

@@ -16,11 +16,12 @@ pub data Survey {
 }
 
 // Finds the eyes of as many wires as can share a threshold, from no knowledge of the board.
-pub fn survey(speed: Speed, wires: WireSet, margin: Margin) -> Survey uses phy.Phy {
+pub fn survey(speed: Speed, wiring: Wiring, wires: WireSet, margin: Margin) -> Survey uses phy.Phy {
   claim result.wires & ~wires == 0
+  claim result.settings.wiring == wiring
 
-  (sighting, eyeless) = coarse.find_eyes(speed, wires, margin)
-  start = Registers { speed, threshold: sighting.threshold }
+  (sighting, eyeless) = coarse.find_eyes(speed, wiring, wires, margin)
+  start = Registers { speed, threshold: sighting.threshold, wiring }
   timing = edges.timing_windows(start, sighting.seen, sighting.phases)
   Survey {
     wires: sighting.seen,
@@ -55,7 +56,7 @@ fn Survey.centered(self) -> WireSet { centered(@settings, @wires, @timing) }
 fn Survey.at_speed(self, speed: Speed, margin: Margin) -> Survey {
   if speed == @settings.speed { return self }
   if any_cut_off(@timing, @wires) {
-    fresh = survey(speed, @wires, margin)
+    fresh = survey(speed, @settings.wiring, @wires, margin)
     if fresh.eyeless != 0 { fail Rejection.no_eye(fresh.eyeless) }
     if fresh.wires != @wires { fail Rejection.no_shared_threshold }
     return fresh
@@ -87,6 +88,11 @@ fn starting_point(known: Survey, speed: Speed, margin: Margin) -> Registers {
   for wire, middle in middles { expected.settings.aim(wire, middle) }
 
   thresholds = shared_thresholds(expected.settings, expected.centered(), margin)
-  start = Registers { speed, threshold: Threshold(thresholds.middle()) }
+  start = Registers {
+    speed,
+    threshold: Threshold(thresholds.middle()),
+    wiring: known.settings.wiring,
+  }
+
   align(start, known.wires, edges.timing_windows(start, known.wires, middles), margin.taps)
 }

@@ -7,6 +7,7 @@ import ./phy { Phy, Speed }
 import ./refusal { Refusal }
 import ./tuning { Rejection, Survey, Tuning, survey, tune, was_confirmed }
 import ./wires { WireSet }
+import ./wiring { Wiring }
 
 pub type Outcome =
   | accepted(Tuning)
@@ -59,7 +60,7 @@ pub fn train(bus: WireSet, margin: Margin, refusal: Refusal? = none) -> Training
   claim if result.outcome is :accepted(_) { result.faults.unusable() == 0 }
 
   faults = find_faults(bus)
-  known = survey(:mt1600, bus & ~faults.unusable(), margin)
+  known = survey(:mt1600, Wiring {}, bus & ~faults.unusable(), margin)
   var training = Training {
     faults,
     survey: known,

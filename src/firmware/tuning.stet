@@ -12,6 +12,7 @@ import ./margin {
 import ./phy { Phase, Registers, Speed, Threshold, max_phase, min_phase, probe }
 import ./refusal { Refusal }
 import ./wires { WireSet, has, lane_of, max_wires, only }
+import ./wiring { Wiring }
 
 // New settings are checked more often than saved ones, so that few get through on lucky noise and
 // are then refused at the next boot.
@@ -65,6 +66,7 @@ pub fn tune(known: Survey, speed: Speed, margin: Margin, refusal: Refusal? = non
   claim if succeeds { passed_with_margin(result.settings, known.wires, margin) }
   claim if succeeds { was_confirmed(result.settings, known.wires, margin) }
   claim if succeeds { result.settings.speed == speed }
+  claim if succeeds { result.settings.wiring == known.settings.wiring }
   claim if succeeds and refusal is some(refused) {
     refused.is_heeded_by(result.settings, known.wires)
   }
@@ -80,7 +82,7 @@ pub fn tune(known: Survey, speed: Speed, margin: Margin, refusal: Refusal? = non
   loop {
     invariant every confirm(refused, _, _) failed _ { not measured.allow(refused, wires, margin) }
 
-    settings = measured.center(speed, wires, margin)
+    settings = measured.center(speed, known.settings.wiring, wires, margin)
     passing = {
       if refusal is some(refused) { refused.check(settings, wires, margin) }
       confirm(settings, wires, margin)

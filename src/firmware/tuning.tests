@@ -9,7 +9,10 @@ fn eye(low: Phase, high: Phase, lowest: Threshold = 0, highest: Threshold = 63) 
 
 // The board can change between the survey and the tuning.
 fn tune_on(surveyed: [Rectangle], tuned: [Rectangle]) -> Tuning {
-  known = with Phy = RectangleBoard { eyes: surveyed } { survey(:mt1600, 0b11, required) }
+  known = with Phy = RectangleBoard { eyes: surveyed } {
+    survey(:mt1600, Wiring {}, 0b11, required)
+  }
+
   with Phy = RectangleBoard { eyes: tuned } { tune(known, :mt1600, required) }
 }
 
@@ -65,7 +68,7 @@ test "a point that fails its check is cut out of the window, and the wire is cen
   (flaw, window) =
     each((114, Window { low: 115, high: 140 }), (126, Window { low: 100, high: 125 }))
   var board = RectangleBoard { eyes: [eye(100, 140)] }
-  known = with Phy = edit board { survey(:mt1600, 0b1, required) }
+  known = with Phy = edit board { survey(:mt1600, Wiring {}, 0b1, required) }
   tuning = with Phy = BoardWithFlaw { board, flaw } { tune(known, :mt1600, required) }
   expect tuning.timing[0] == window and tuning.settings.phase(0) == window.middle()
 }
@@ -111,4 +114,16 @@ test "a phase that fails the voltage margin is ruled out, even if it passes afte
   expect measured.without(settings, 0b1, required, :failed(:lower, 0b1)) is some(rest)
     and rest.headroom[0] == headroom
     and rest.thresholds == measured.thresholds
+}
+
+// The first eyes are ordinary, the second are cut off, and the third are too far apart to center.
+test "every test keeps the wiring that the survey was given, and so do the settings" {
+  eyes =
+    each([eye(60, 180), eye(70, 190)], [eye(-31, 90), eye(-31, 90)], [eye(60, 180), eye(100, 220)])
+  wiring = Wiring { lanes: [:spare_for(1); 8] }
+  margin = Margin { taps: 2, steps: 2 }
+  with Phy = RectangleBoard { eyes } {
+    expect tune(survey(:mt1600, wiring, 0b11, margin), :mt2400, margin).settings.wiring == wiring
+    expect Phy.load.calls.all(call => call.args.registers.wiring == wiring)
+  }
 }
