@@ -40,3 +40,9 @@ Board is Json
 pub fn parse(source: [u8]) -> Board { json.decode_strict<Board>(source, accepts_non_finite: false) }
 
 pub fn Board.lane_count(self) -> LaneCount { @lanes.size }
+
+pub fn Board.spares_fitted(self) -> [Bool; max_lanes] {
+  var fitted = [false; max_lanes]
+  for lane, layout in @lanes { fitted[lane] = layout.spare_mm is not none }
+  fitted
+}

@@ -5,6 +5,7 @@ import cli
 import io
 import system { unquoted_line }
 import firmware/boot { boot }
+import firmware/diagnosis { Fallbacks }
 import firmware/margin { Margin }
 import firmware/phy { Phy, Registers, tap_ps, threshold_step_mv }
 import firmware/wires
@@ -120,13 +121,13 @@ fn settings_to_check(options: Options) -> Registers? {
 // Returns whether the memory can be used.
 fn run(options: Options) -> Bool {
   // The firmware is given the whole bus, and at least the margin that was asked for.
-  claim before boot(_, tested, required) {
+  claim before boot(_, tested, _, required) {
     required.taps * tap_ps >= options.time_margin
       and required.steps * threshold_step_mv >= options.voltage_margin
       and any read_board returned layout { tested == wires.whole_bus(layout.lanes.size) }
   }
 
-  claim before boot(candidate, _, _) { settings_to_check returned candidate }
+  claim before boot(candidate, _, _, _) { settings_to_check returned candidate }
 
   // A boot is called off only for a file that can't be used.
   claim if fails :bad_input(_) { read_board failed _ or read_settings_file failed _ }
@@ -143,7 +144,7 @@ fn run(options: Options) -> Bool {
 
   // This boot's report is printed. Nothing else is, but two messages about the settings file.
   claim before report.boot_report(reported, wires_drawn, _, _) {
-    any boot(_, tested, _) returned booted { reported == booted and wires_drawn == tested }
+    any boot(_, tested, _, _) returned booted { reported == booted and wires_drawn == tested }
   }
 
   claim if succeeds or fails :not_saved(_) {
@@ -161,10 +162,11 @@ fn run(options: Options) -> Bool {
   layout = read_board(options.board)
   bus = wires.whole_bus(layout.lane_count())
   required = required_margin(options.time_margin, options.voltage_margin)
+  fallbacks = Fallbacks { has_spare: layout.spares_fitted() }
 
   var simulator = Simulator(layout, options.seed)
   candidate = settings_to_check(options)
-  booted = with Phy = edit simulator { boot(candidate, bus, required) }
+  booted = with Phy = edit simulator { boot(candidate, bus, fallbacks, required) }
   Console.print(report.boot_report(booted, bus, required, simulator.tests_run).join("\n"))
 
   settings = booted.settings() else return false

@@ -1,12 +1,13 @@
-// Puts the firmware's results into words. Data wires are named DQ0 to DQ63, and strobes DQS0 to
-// DQS7.
+// Puts the firmware's results into words. Data wires are named DQ0 to DQ63, strobes DQS0 to DQS7,
+// and spares SP0 to SP7.
 import firmware/boot { Boot }
 import firmware/continuity { Faults }
+import firmware/diagnosis { Diagnosis }
 import firmware/margin { Margin, Point, Shortfall }
 import firmware/phy { Speed }
 import firmware/training { Training }
 import firmware/tuning { Rejection }
-import firmware/wires { WireSet, has, max_lanes, max_wires, whole_lane }
+import firmware/wires { WireSet, first_wire, has, max_lanes, max_wires, whole_lane }
 import ./diagram
 
 // Neighbors are joined, as in "DQ0, DQ4-DQ6".
@@ -41,6 +42,22 @@ fn fault_lines(faults: Faults) -> List<Text> {
   lines
 }
 
+// Names what's dead, and says what was done about it.
+fn diagnosis_lines(diagnosis: Diagnosis) -> List<Text> {
+  var lines = fault_lines(diagnosis.faults)
+  for lane in 0..max_lanes {
+    if diagnosis.has_dead_spare(lane) { lines.push("Dead wire: spare SP{lane}.") }
+  }
+
+  for lane, route in diagnosis.wiring.lanes {
+    if route is :spare_for(position) {
+      lines.push("Repaired: DQ{first_wire(lane) + position} runs on spare SP{lane}.")
+    }
+  }
+
+  lines
+}
+
 table point_name(point: Point) -> Str {
   :earlier => "the early margin"
   :later   => "the late margin"
@@ -67,13 +84,13 @@ fn rejection_text(rejection: Rejection) -> Text {
 
 // Says what was wrong with the board, and with each speed that was rejected.
 fn findings(training: Training, bus: WireSet) -> List<Text> {
-  var lines = fault_lines(training.faults)
+  var lines = diagnosis_lines(training.diagnosis)
   eyeless = training.survey.eyeless
   if eyeless != 0 {
     lines.push("Alive, but no passing region was found: {wire_names(eyeless)}.")
   }
 
-  apart = bus & ~training.faults.unusable() & ~training.survey.wires & ~eyeless
+  apart = bus & ~training.diagnosis.unrepaired() & ~training.survey.wires & ~eyeless
   if apart != 0 {
     lines.push(
       "Alive, but no threshold was found that suits the other wires too: {wire_names(apart)}."

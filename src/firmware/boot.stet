@@ -1,6 +1,7 @@
 // What the firmware does at each boot: check any saved settings, and train only if it has to.
 pub module
 
+import ./diagnosis { Fallbacks, diagnose }
 import ./margin { Margin, Shortfall, check_margins, never_failed, passed_with_margin }
 import ./phy { Phy, Registers }
 import ./refusal { Refusal }
@@ -33,7 +34,8 @@ pub spec fn Boot.covers(self, bus: WireSet) -> Bool {
   }
 }
 
-pub fn boot(saved: Registers?, bus: WireSet, margin: Margin) -> Boot uses Phy {
+pub fn boot(saved: Registers?, bus: WireSet, fallbacks: Fallbacks, margin: Margin) -> Boot
+    uses Phy {
   // Whether they're saved or new, settings are used only if they passed during this boot.
   claim if result.settings() is some(settings) { passed_with_margin(settings, bus, margin) }
   claim if result.settings() is some(settings) {
@@ -53,7 +55,7 @@ pub fn boot(saved: Registers?, bus: WireSet, margin: Margin) -> Boot uses Phy {
   claim if result is :trained(training, stale) {
     (stale is none) == (saved is none)
       and (saved is none or any check_margins(checked, _, _) failed _ { saved == checked })
-      and any train(trained, _, _) returned found { trained == bus and found == training }
+      and any train(trained, _, _, _) returned found { trained == bus and found == training }
   }
 
   // A wire that failed the saved settings' check isn't given the same sample point again.
@@ -71,10 +73,14 @@ pub fn boot(saved: Registers?, bus: WireSet, margin: Margin) -> Boot uses Phy {
   claim never panics except [simulator.Simulator.run]
   claim never allocates
 
-  settings = saved else return :trained(train(bus, margin), none)
+  settings = saved else return :trained(train(bus, diagnose(bus, fallbacks), margin), none)
   check_margins(settings, bus, margin) catch shortfall {
-    :failed(point, failed) = shortfall else return :trained(train(bus, margin), shortfall)
-    return :trained(train(bus, margin, Refusal { settings, point, wires: failed }), shortfall)
+    :failed(point, failed) =
+      shortfall else return :trained(train(bus, diagnose(bus, fallbacks), margin), shortfall)
+    return :trained(
+      train(bus, diagnose(bus, fallbacks), margin, Refusal { settings, point, wires: failed }),
+      shortfall,
+    )
   }
 
   :restored(settings)

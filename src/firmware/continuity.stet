@@ -3,6 +3,7 @@ pub module
 
 import ./phy { Phy, Registers, max_threshold, probe }
 import ./wires { Lane, WireSet, has }
+import ./wiring { Wiring }
 
 pub data Faults {
   stuck_low: WireSet = 0,
@@ -18,8 +19,9 @@ pub fn Faults.has_dead_strobe(self, lane: Lane) -> Bool { @unstrobed & wires.who
 
 // Each steady pattern is read with the threshold as far from it as it goes, so a wire that's only
 // late, lossy or noisy passes both.
-pub fn find_faults(bus: WireSet) -> Faults uses Phy {
+pub fn find_faults(bus: WireSet, wiring: Wiring) -> Faults uses Phy {
   claim Phy.run.calls.size == 2
+  claim before probe(tested, _) { tested.wiring == wiring }
   claim result.unusable() & ~bus == 0
 
   // A wire of the bus is named exactly when it failed a steady pattern, and by which it failed.
@@ -35,8 +37,8 @@ pub fn find_faults(bus: WireSet) -> Faults uses Phy {
     }
   }
 
-  failed_ones = probe(Registers { threshold: 0 }, :ones) & bus
-  failed_zeros = probe(Registers { threshold: max_threshold }, :zeros) & bus
+  failed_ones = probe(Registers { threshold: 0, wiring }, :ones) & bus
+  failed_zeros = probe(Registers { threshold: max_threshold, wiring }, :zeros) & bus
   Faults {
     stuck_low: failed_ones & ~failed_zeros,
     stuck_high: failed_zeros & ~failed_ones,

@@ -9,11 +9,13 @@ import ./wires { Wire, WireSet, has, max_wires, only }
 // These wires failed at this point of the margin around these settings.
 pub data Refusal { settings: Registers, point: Point, wires: WireSet }
 
-// Whether each wire that failed is sampled at another speed, threshold or phase with `settings`.
+// Whether each wire that failed has been swapped, or is sampled at another speed, threshold or
+// phase with `settings`.
 pub spec fn Refusal.is_heeded_by(self, settings: Registers, wires: WireSet) -> Bool {
   every wire in 0..64 {
     if has(@wires, wire) and has(wires, wire) {
-      @settings.speed != settings.speed
+      @settings.wiring.is_on_spare(wire) != settings.wiring.is_on_spare(wire)
+        or @settings.speed != settings.speed
         or @settings.threshold != settings.threshold
         or @settings.strobe_delays[wire / 8] - @settings.wire_delays[wire]
           != settings.strobe_delays[wire / 8] - settings.wire_delays[wire]
@@ -23,11 +25,13 @@ pub spec fn Refusal.is_heeded_by(self, settings: Registers, wires: WireSet) -> B
 
 fn is_on_the_way(offset: Int, end: Int) -> Bool { min(end, 0) <= offset <= max(end, 0) }
 
-// Whether this wire's failure lies between `settings` and this point of their margin.
+// Whether this wire's failure lies between `settings` and this point of their margin. It says
+// nothing of a spare that has been put in since.
 fn Refusal.blocks(self, settings: Registers, wire: Wire, margin: Margin, point: Point) -> Bool {
   taps = @settings.phase(wire) + @point.time.sign() * margin.taps - settings.phase(wire)
   steps = @settings.threshold + @point.voltage.sign() * margin.steps - settings.threshold
-  @settings.speed == settings.speed
+  @settings.wiring.is_on_spare(wire) == settings.wiring.is_on_spare(wire)
+    and @settings.speed == settings.speed
     and is_on_the_way(taps, point.time.sign() * margin.taps)
     and is_on_the_way(steps, point.voltage.sign() * margin.steps)
 }

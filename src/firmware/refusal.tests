@@ -19,3 +19,15 @@ test "any others are left to the real check" {
   expect check_at(128, 33) succeeds
   expect check_at(128, 32, :mt2400) succeeds
 }
+
+test "a failure counts against the wire that had it, and not against one that takes its place" {
+  margin = Margin { taps: 6, steps: 4 }
+  var repaired = Registers {}
+  repaired.wiring.lanes[0] = :spare_for(1)
+  expect refusal.check(repaired, 0xff, margin) succeeds
+  expect Refusal { ..refusal, wires: 0b110 }.check(repaired, 0xff, margin) fails :failed(_, 0b100)
+  expect Refusal { ..refusal, settings: repaired }.check(repaired, 0xff, margin) fails :failed(
+    _,
+    0b10,
+  )
+}

@@ -1,13 +1,12 @@
 // Trains a board from nothing, at the fastest speed that its wires allow.
 pub module
 
-import ./continuity { Faults, find_faults }
+import ./diagnosis { Diagnosis }
 import ./margin { Margin, passed_with_margin }
 import ./phy { Phy, Speed }
 import ./refusal { Refusal }
 import ./tuning { Rejection, Survey, Tuning, survey, tune, was_confirmed }
 import ./wires { WireSet }
-import ./wiring { Wiring }
 
 pub type Outcome =
   | accepted(Tuning)
@@ -15,7 +14,7 @@ pub type Outcome =
   | no_speed
 
 pub data Training {
-  faults: Faults,
+  diagnosis: Diagnosis,
 
   // This is at the slowest speed, where eyes are widest. Its wires are those that could be trained.
   survey: Survey,
@@ -25,7 +24,12 @@ pub data Training {
   outcome: Outcome,
 }
 
-pub fn train(bus: WireSet, margin: Margin, refusal: Refusal? = none) -> Training uses Phy {
+pub fn train(
+  bus: WireSet,
+  diagnosis: Diagnosis,
+  margin: Margin,
+  refusal: Refusal? = none,
+) -> Training uses Phy {
   claim if result.outcome is :accepted(tuning) { passed_with_margin(tuning.settings, bus, margin) }
   claim if result.outcome is :accepted(tuning) { was_confirmed(tuning.settings, bus, margin) }
   claim if result.outcome is :accepted(tuning) {
@@ -52,17 +56,17 @@ pub fn train(bus: WireSet, margin: Margin, refusal: Refusal? = none) -> Training
     }
   }
 
-  claim any find_faults(searched) returned found { searched == bus and found == result.faults }
+  claim result.diagnosis == diagnosis
+  claim if result.outcome is :accepted(tuning) { tuning.settings.wiring == diagnosis.wiring }
 
   claim if result.outcome is :accepted(_) { result.survey.wires == bus and bus != 0 }
 
-  // A speed is accepted only on a board that has no dead wire.
-  claim if result.outcome is :accepted(_) { result.faults.unusable() == 0 }
+  // A speed is accepted only if every dead wire has been repaired.
+  claim if result.outcome is :accepted(_) { diagnosis.unrepaired() & bus == 0 }
 
-  faults = find_faults(bus)
-  known = survey(:mt1600, Wiring {}, bus & ~faults.unusable(), margin)
+  known = survey(:mt1600, diagnosis.wiring, bus & ~diagnosis.unrepaired(), margin)
   var training = Training {
-    faults,
+    diagnosis,
     survey: known,
     rejections: [none; Speed.all.size],
     outcome: :no_speed,

@@ -1,7 +1,7 @@
 // Which of the board's wires carry the data. Each lane has a register for that.
 pub module
 
-import ./wires { Position, Wire, lane_of, max_lanes, wires_per_lane }
+import ./wires { Position, Wire, WireSet, lane_of, max_lanes, max_wires, only, wires_per_lane }
 
 pub type Route =
   | as_built
@@ -11,4 +11,13 @@ pub data Wiring { lanes: [Route; max_lanes] = [:as_built; max_lanes] }
 
 pub fn Wiring.is_on_spare(self, wire: Wire) -> Bool {
   @lanes[lane_of(wire)] is :spare_for(position) and position == wire % wires_per_lane
+}
+
+pub fn Wiring.on_spares(self) -> WireSet {
+  var found: WireSet = 0
+  for wire in 0..max_wires {
+    if @is_on_spare(wire) { found |= only(wire) }
+  }
+
+  found
 }

@@ -1,4 +1,5 @@
 import firmware/boot { Boot, boot }
+import firmware/diagnosis { Fallbacks }
 import firmware/margin { Margin }
 import firmware/phy { Phy, Registers }
 import firmware/wires { only }
@@ -9,7 +10,7 @@ import /src/simulator { Simulator }
 const usual = Margin { taps: 6, steps: 4 }
 
 fn boot_on(board: Board, saved: Registers?, margin: Margin = usual) -> Boot {
-  with Phy = Simulator(board, 1) { boot(saved, 0xffff, margin) }
+  with Phy = Simulator(board, 1) { boot(saved, 0xffff, Fallbacks {}, margin) }
 }
 
 fn trained_settings() -> Registers {
@@ -19,7 +20,7 @@ fn trained_settings() -> Registers {
 test "saved settings that still pass are restored with five tests"
     with Phy = Simulator(even_board(2), 1) {
   settings = trained_settings()
-  expect boot(settings, 0xffff, usual) is :restored(restored) and restored == settings
+  expect boot(settings, 0xffff, Fallbacks {}, usual) is :restored(restored) and restored == settings
   expect Phy.tests_run == 5 and Phy.registers == settings
 }
 
@@ -38,6 +39,6 @@ test "saved settings are held to today's margin" {
 
 test "a wire that has died since is named, and leaves no settings" {
   booted = boot_on(Board { ..even_board(2), stuck_low: [7] }, trained_settings())
-  expect booted is :trained(training, some(_)) and training.faults.stuck_low == only(7)
+  expect booted is :trained(training, some(_)) and training.diagnosis.faults.stuck_low == only(7)
   expect booted.settings() is none
 }

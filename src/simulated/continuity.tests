@@ -1,12 +1,13 @@
 import firmware/continuity { Faults, find_faults }
 import firmware/phy { Phy }
 import firmware/wires { Wire, only, whole_bus, whole_lane }
+import firmware/wiring { Wiring }
 import /src/board { Board }
 import /src/samples { even_board }
 import /src/simulator { Simulator }
 
 fn faults_of(board: Board, seed: u64 = 1) -> Faults {
-  with Phy = Simulator(board, seed) { find_faults(whole_bus(board.lane_count())) }
+  with Phy = Simulator(board, seed) { find_faults(whole_bus(board.lane_count()), Wiring {}) }
 }
 
 test "one dead wire is named, and no other" {

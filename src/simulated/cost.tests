@@ -2,11 +2,11 @@
 import random
 import firmware/margin { Margin }
 import firmware/phy { Phy }
-import firmware/training { train }
 import firmware/wires { whole_bus }
 import /src/board { Board }
 import /src/samples { skewed_board }
 import /src/simulator { Simulator }
+import ./plain { train_as_built }
 
 const usual = Margin { taps: 6, steps: 4 }
 const board_count = 30
@@ -19,7 +19,7 @@ fn cost(margin: Margin, draw_board: fn(edit random.Rng) -> Board) -> Cost {
     var rng = random.new(seed)
     board = draw_board(edit rng)
     var simulator = Simulator(board, u64(seed))
-    _ = with Phy = edit simulator { train(whole_bus(board.lane_count()), margin) }
+    _ = with Phy = edit simulator { train_as_built(whole_bus(board.lane_count()), margin) }
     Int(simulator.tests_run)
   })
 

@@ -1,6 +1,7 @@
 // On a noisy board, a point that has failed may pass the next time. That doesn't make it good.
 import random
 import firmware/boot { boot }
+import firmware/diagnosis { Fallbacks }
 import firmware/margin { Margin }
 import firmware/phy { Pattern, Phy, Registers }
 import firmware/wires { WireSet, has, whole_bus }
@@ -33,7 +34,10 @@ fn boot_without_failure(
   saved: Registers? = none,
 ) -> Registers {
   var recorder = Recorder { simulator: Simulator(board, u64(seed)) }
-  booted = with Phy = edit recorder { boot(saved, whole_bus(board.lane_count()), margin) }
+  booted = with Phy = edit recorder {
+    boot(saved, whole_bus(board.lane_count()), Fallbacks {}, margin)
+  }
+
   settings = booted.settings() else panic("the board is a healthy one")
   for (tested, failed) in recorder.tests {
     if tested.speed != settings.speed { continue }

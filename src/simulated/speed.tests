@@ -2,17 +2,20 @@
 import random
 import firmware/margin { Margin }
 import firmware/phy { Phy, Speed }
-import firmware/training { train }
 import firmware/wires { whole_bus }
 import /src/board { Board, LaneLayout }
 import /src/oracle
 import /src/samples { even_board, random_board, skewed_board, unlike_lanes_board, without_noise }
 import /src/simulator { Simulator }
+import ./plain { train_as_built }
 
 const usual = Margin { taps: 6, steps: 4 }
 
 fn accepted_speed(board: Board, margin: Margin, seed: u64 = 1) -> Speed? {
-  training = with Phy = Simulator(board, seed) { train(whole_bus(board.lane_count()), margin) }
+  training = with Phy = Simulator(board, seed) {
+    train_as_built(whole_bus(board.lane_count()), margin)
+  }
+
   if training.outcome is :accepted(tuning) { tuning.settings.speed } else { none }
 }
 

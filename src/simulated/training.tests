@@ -2,13 +2,14 @@ import random
 import firmware/continuity { Faults }
 import firmware/margin { Margin, Steps, Taps }
 import firmware/phy { Pattern, Phy, Registers, Speed }
-import firmware/training { Training, train }
+import firmware/training { Training }
 import firmware/tuning { Tuning }
 import firmware/wires { LaneCount, WireSet, only, whole_bus }
 import /src/board { Board }
 import /src/oracle
 import /src/samples { even_board, random_board, without_noise }
 import /src/simulator { Simulator }
+import ./plain { train_as_built }
 
 const usual = Margin { taps: 6, steps: 4 }
 
@@ -16,7 +17,7 @@ data Run { training: Training, tests_run: Size, registers: Registers }
 
 fn train_on(board: Board, margin: Margin = usual, seed: u64 = 1) -> Run {
   var simulator = Simulator(board, seed)
-  training = with Phy = edit simulator { train(whole_bus(board.lane_count()), margin) }
+  training = with Phy = edit simulator { train_as_built(whole_bus(board.lane_count()), margin) }
   Run { training, tests_run: simulator.tests_run, registers: simulator.registers }
 }
 
@@ -100,7 +101,7 @@ test "a full bus takes about a hundred tests" {
 
 test "a dead wire stops any speed from being accepted, and the others are still trained" {
   run = train_on(Board { ..even_board(2), stuck_high: [11] })
-  expect run.training.faults == Faults { stuck_high: only(11) }
+  expect run.training.diagnosis.faults == Faults { stuck_high: only(11) }
   expect run.training.survey.wires == 0xffff & ~only(11)
   expect run.training.outcome is :incomplete(tuning)
     and tuning.settings.speed == train_on(even_board(2)).accepted_speed()
@@ -110,7 +111,7 @@ test "a working wire that's out of the delay lines' reach is left out, but isn't
   var board = even_board(1)
   board.lanes[0].wires_mm[4] = 300.0
   training = train_on(board).training
-  expect training.faults == Faults {} and training.survey.wires == 0xef
+  expect training.diagnosis.faults == Faults {} and training.survey.wires == 0xef
   expect training.outcome is :incomplete(_)
 }
 
@@ -146,6 +147,6 @@ test "training finishes when the answers make no sense" (
   steps: Steps,
 ) {
   with Phy = Babble { rng: random.new(seed), rarity: rarity % 12 } {
-    expect train(u64.max_value(), Margin { taps, steps }).faults == Faults {}
+    expect train_as_built(u64.max_value(), Margin { taps, steps }).diagnosis.faults == Faults {}
   }
 }
