@@ -139,7 +139,7 @@ fn run(options: Options) -> Bool {
 
   // New settings are saved if there's a file for them, and a failure to save isn't hidden.
   claim if succeeds and result and options.settings is not none {
-    any boot returned booted { booted is :restored(_) or io.save returned _ }
+    any boot returned booted { booted is :restored(_, _) or io.save returned _ }
   }
 
   // This boot's report is printed. Nothing else is, but two messages about the settings file.

@@ -1,6 +1,6 @@
 // Puts the firmware's results into words. Data wires are named DQ0 to DQ63, strobes DQS0 to DQS7,
 // and spares SP0 to SP7.
-import firmware/boot { Boot }
+import firmware/boot { Boot, Stale }
 import firmware/continuity { Faults }
 import firmware/diagnosis { Diagnosis }
 import firmware/margin { Margin, Point, Shortfall }
@@ -73,6 +73,14 @@ fn shortfall_text(shortfall: Shortfall) -> Text {
   }
 }
 
+fn stale_text(stale: Stale) -> Text {
+  match stale {
+    :rewired => "the repairs or the lanes in use have changed"
+    :short(shortfall) => shortfall_text(shortfall)
+    :dead(dead) => "{wire_names(dead)} failed a steady pattern"
+  }
+}
+
 fn rejection_text(rejection: Rejection) -> Text {
   match rejection {
     :no_eye(unseen) => "no passing region was found for {wire_names(unseen)}"
@@ -135,7 +143,7 @@ fn paragraph(take lines: List<Text>) -> List<Text> {
 // Whether the last line gives the boot's verdict and speed, and any new settings are drawn.
 spec fn is_report_of(lines: [Text], booted: Boot, bus: WireSet, tests_run: Int) -> Bool {
   lines.last() is some(line) and match booted {
-    :restored(settings) => line
+    :restored(settings, _) => line
       == "Accepted the saved settings for {settings.speed.rate} MT/s after {tests_run} pattern tests."
     :trained(training, _) => if training.outcome is :accepted(tuning) {
       line == "Accepted {tuning.settings.speed.rate} MT/s after {tests_run} pattern tests."
@@ -156,13 +164,16 @@ pub fn boot_report(booted: Boot, bus: WireSet, margin: Margin, tests_run: Int) -
     and line.starts_with("Accepted") == (booted.settings() is not none)
 
   match booted {
-    :restored(settings) => [
-      "Accepted the saved settings for {speed_name(settings.speed)} after {tests_run} pattern tests.",
-    ]
+    :restored(settings, known) => {
+      lines = if known is some(diagnosis) { diagnosis_lines(diagnosis) } else { [] }
+      paragraph(lines) + [
+        "Accepted the saved settings for {speed_name(settings.speed)} after {tests_run} pattern tests.",
+      ]
+    }
     :trained(training, stale) => {
       var lines = List<Text>()
-      if stale is some(shortfall) {
-        lines.push("Rejected the saved settings: {shortfall_text(shortfall)}.")
+      if stale is some(why) {
+        lines.push("Rejected the saved settings: {stale_text(why)}.")
       }
 
       lines

@@ -142,3 +142,51 @@ test "a wire or a spare that's alive but out of reach is left where it is" with 
       ]
   })
 }
+
+const repaired: Str = "Dead wire: DQ5 is stuck low.\nRepaired: DQ5 runs on spare SP0.\n"
+const changed: Str = "Rejected the saved settings: the repairs or the lanes in use have changed.\n"
+
+test "a saved repair is checked with nine tests, and its dead wire is named again" with scenarios {
+  on_machine(() => {
+    expect boot(dead_wire()).exit_code == 0
+    expect boot(dead_wire()) == CommandResult {
+      stdout: "{repaired}\nAccepted the saved settings for 6400 MT/s after 9 pattern tests.\n",
+    }
+  })
+}
+
+// Each takes just the tests of a first boot, so the steady patterns aren't run twice.
+test "a board that's mended, or needs other repairs, is trained afresh" with scenarios {
+  var no_spare = dead_wire()
+  no_spare.lanes[0].spare_mm = none
+  board = each(
+    healthy(),
+    dead_spare(),
+    no_spare,
+    Board { ..healthy(), stuck_low: [6] },
+    Board { ..healthy(), stuck_low: [5, 6] },
+    Board { ..healthy(), stuck_low: [5, 13] },
+  )
+  on_machine(() => {
+    first = boot(board, "--retrain")
+    expect boot(dead_wire(), "--retrain").exit_code == 0
+    expect boot(board) == CommandResult { ..first, stdout: changed + first.stdout }
+  })
+}
+
+test "saved settings with the right repairs still have to pass their check" with scenarios {
+  on_machine(() => {
+    expect boot(dead_wire()).exit_code == 0
+
+    var board = dead_wire()
+    board.lanes[0].spare_mm = 56.0
+    expect boot(board).stdout
+      .starts_with("Rejected the saved settings: DQ5 failed at the early margin.\n{repaired}\n")
+    expect boot(board).stdout.ends_with("6400 MT/s after 9 pattern tests.\n")
+
+    // Two dead wires in another lane call for no new repair.
+    run = boot(Board { ..board, stuck_high: [8, 9] })
+    expect run.exit_code == 1
+    expect summary(run)[0] == "Rejected the saved settings: DQ8-DQ9 failed at the early margin."
+  })
+}

@@ -1,22 +1,29 @@
 // What the firmware does at each boot: check any saved settings, and train only if it has to.
 pub module
 
-import ./diagnosis { Fallbacks, diagnose }
+import ./diagnosis { Diagnosis, Fallbacks, diagnose }
 import ./margin { Margin, Shortfall, check_margins, never_failed, passed_with_margin }
 import ./phy { Phy, Registers }
 import ./refusal { Refusal }
 import ./training { Training, train }
 import ./tuning { was_confirmed }
 import ./wires { WireSet }
+import ./wiring { Wiring }
+
+// Why saved settings were refused.
+pub type Stale =
+  | rewired  // This boot calls for another wiring.
+  | short(Shortfall)
+  | dead(WireSet)  // These passed the check, but they had failed a steady pattern.
 
 pub type Boot =
-  | restored(Registers)
-  | trained(training: Training, stale: Shortfall?)  // `stale` is why saved settings were refused.
+  | restored(settings: Registers, diagnosis: Diagnosis?)
+  | trained(training: Training, stale: Stale?)
 
 // The settings that the memory may be used with, if there are any.
 pub fn Boot.settings(self) -> Registers? {
   match self {
-    :restored(settings) => settings
+    :restored(settings, _) => settings
     :trained(training, _) => if training.outcome is :accepted(tuning) {
       tuning.settings
     } else {
@@ -34,6 +41,14 @@ pub spec fn Boot.covers(self, bus: WireSet) -> Bool {
   }
 }
 
+fn check_saved(settings: Registers, known: Diagnosis?, bus: WireSet, margin: Margin) fails Stale {
+  if known is some(diagnosis) and diagnosis.wiring != settings.wiring { fail Stale.rewired }
+  check_margins(settings, bus, margin) catch shortfall { fail Stale.short(shortfall) }
+
+  dead = (known?.unrepaired() else 0) & bus
+  if dead != 0 { fail Stale.dead(dead) }
+}
+
 pub fn boot(saved: Registers?, bus: WireSet, fallbacks: Fallbacks, margin: Margin) -> Boot
     uses Phy {
   // Whether they're saved or new, settings are used only if they passed during this boot.
@@ -43,9 +58,11 @@ pub fn boot(saved: Registers?, bus: WireSet, fallbacks: Fallbacks, margin: Margi
   }
 
   // Saved settings get one try, and new ones have passed three times running.
-  claim if result is :restored(settings) {
-    saved == settings and Phy.run.calls.size == 5 and never_failed(bus)
+  claim if result is :restored(settings, known) {
+    saved == settings and (known is none) == (settings.wiring == Wiring {})
   }
+
+  claim if result is :restored(_, none) { Phy.run.calls.size == 5 and never_failed(bus) }
 
   claim if result is :trained(_, _) and result.settings() is some(settings) {
     was_confirmed(settings, bus, margin)
@@ -54,12 +71,12 @@ pub fn boot(saved: Registers?, bus: WireSet, fallbacks: Fallbacks, margin: Margi
   // It trains only if there are no saved settings or they've failed, and reports what it found.
   claim if result is :trained(training, stale) {
     (stale is none) == (saved is none)
-      and (saved is none or any check_margins(checked, _, _) failed _ { saved == checked })
+      and (saved is none or any check_saved(checked, _, _, _) failed _ { saved == checked })
       and any train(trained, _, _, _) returned found { trained == bus and found == training }
   }
 
   // A wire that failed the saved settings' check isn't given the same sample point again.
-  claim if result is :trained(_, some(:failed(point, failed)))
+  claim if result is :trained(_, some(:short(:failed(point, failed))))
       and result.settings() is some(settings) {
     saved is some(refused)
       and Refusal { settings: refused, point, wires: failed }.is_heeded_by(settings, bus)
@@ -74,14 +91,19 @@ pub fn boot(saved: Registers?, bus: WireSet, fallbacks: Fallbacks, margin: Margi
   claim never allocates
 
   settings = saved else return :trained(train(bus, diagnose(bus, fallbacks), margin), none)
-  check_margins(settings, bus, margin) catch shortfall {
-    :failed(point, failed) =
-      shortfall else return :trained(train(bus, diagnose(bus, fallbacks), margin), shortfall)
-    return :trained(
-      train(bus, diagnose(bus, fallbacks), margin, Refusal { settings, point, wires: failed }),
-      shortfall,
-    )
+
+  // A spare would pass the check just as well on a board that has been mended, and would hide the
+  // dead wire on one that hasn't. Only the steady patterns can tell.
+  known = if settings.wiring == Wiring {} { none } else { some(diagnose(bus, fallbacks)) }
+  check_saved(settings, known, bus, margin) catch stale {
+    refusal = if stale is :short(:failed(point, failed)) {
+      some(Refusal { settings, point, wires: failed })
+    } else {
+      none
+    }
+
+    return :trained(train(bus, known else diagnose(bus, fallbacks), margin, refusal), stale)
   }
 
-  :restored(settings)
+  :restored(settings, known)
 }
