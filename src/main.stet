@@ -8,7 +8,7 @@ import firmware/boot { boot }
 import firmware/diagnosis { Fallbacks }
 import firmware/margin { Margin }
 import firmware/phy { Phy, Registers, tap_ps, threshold_step_mv }
-import firmware/wires
+import firmware/wires { LaneCount }
 import ./board { Board }
 import ./report
 import ./saved
@@ -21,6 +21,8 @@ data Options {
   retrain: Bool,  // train even if the saved settings would pass
   time_margin: MarginPs = 30,  // how much earlier and later every wire has to pass
   voltage_margin: MarginMv = 60,  // how much lower and higher every wire has to pass
+  // switch bad lanes off if this many are left (default: all that are fitted)
+  min_lanes: LaneCount?,
   seed: u64 = 1,  // the seed of the board's noise
 }
 
@@ -28,6 +30,7 @@ Options is cli.Cli {
   board as "BOARD"
   time_margin as "--time-margin PS"
   voltage_margin as "--voltage-margin MV"
+  min_lanes as "--min-lanes N"
 }
 
 type MarginPs = Int where 0 <= it <= margin.max_taps * tap_ps
@@ -129,8 +132,13 @@ fn run(options: Options) -> Bool {
 
   claim before boot(candidate, _, _, _) { settings_to_check returned candidate }
 
-  // A boot is called off only for a file that can't be used.
-  claim if fails :bad_input(_) { read_board failed _ or read_settings_file failed _ }
+  // A boot is called off only for a file that can't be used, or for too many lanes.
+  claim if fails :bad_input(_) {
+    read_board failed _
+      or read_settings_file failed _
+      or options.min_lanes is some(asked)
+        and any read_board returned layout { asked > layout.lanes.size }
+  }
 
   // The answer is whether the boot ended with settings.
   claim if succeeds {
@@ -162,7 +170,12 @@ fn run(options: Options) -> Bool {
   layout = read_board(options.board)
   bus = wires.whole_bus(layout.lane_count())
   required = required_margin(options.time_margin, options.voltage_margin)
-  fallbacks = Fallbacks { has_spare: layout.spares_fitted() }
+  min_lanes = options.min_lanes else layout.lane_count()
+  if min_lanes > layout.lane_count() {
+    fail Failure.bad_input("--min-lanes can be at most {layout.lane_count()} on this board")
+  }
+
+  fallbacks = Fallbacks { has_spare: layout.spares_fitted(), min_lanes }
 
   var simulator = Simulator(layout, options.seed)
   candidate = settings_to_check(options)

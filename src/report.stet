@@ -4,10 +4,10 @@ import firmware/boot { Boot, Stale }
 import firmware/continuity { Faults }
 import firmware/diagnosis { Diagnosis }
 import firmware/margin { Margin, Point, Shortfall }
-import firmware/phy { Speed }
+import firmware/phy { Registers, Speed }
 import firmware/training { Training }
 import firmware/tuning { Rejection }
-import firmware/wires { WireSet, first_wire, has, max_lanes, max_wires, whole_lane }
+import firmware/wires { WireSet, first_wire, has, max_lanes, max_wires, whole_lane, whole_lanes }
 import ./diagram
 
 // Neighbors are joined, as in "DQ0, DQ4-DQ6".
@@ -55,6 +55,12 @@ fn diagnosis_lines(diagnosis: Diagnosis) -> List<Text> {
     }
   }
 
+  for lane, route in diagnosis.wiring.lanes {
+    if route == :off {
+      lines.push("Switched off lane {lane}: {wire_names(whole_lane(lane))}.")
+    }
+  }
+
   lines
 }
 
@@ -98,7 +104,8 @@ fn findings(training: Training, bus: WireSet) -> List<Text> {
     lines.push("Alive, but no passing region was found: {wire_names(eyeless)}.")
   }
 
-  apart = bus & ~training.diagnosis.unrepaired() & ~training.survey.wires & ~eyeless
+  in_use = training.diagnosis.wiring.in_use(bus)
+  apart = in_use & ~training.diagnosis.unrepaired() & ~training.survey.wires & ~eyeless
   if apart != 0 {
     lines.push(
       "Alive, but no threshold was found that suits the other wires too: {wire_names(apart)}."
@@ -125,10 +132,17 @@ fn margins(training: Training, margin: Margin) -> List<Text> {
   }
 }
 
-fn verdict(training: Training, tests_run: Int) -> Text {
+// This is empty unless a lane is off.
+fn lanes_text(settings: Registers, bus: WireSet) -> Text {
+  in_use = settings.wiring.in_use(bus)
+  if in_use == bus { "" } else { " on {whole_lanes(in_use)} of {whole_lanes(bus)} lanes" }
+}
+
+fn verdict(training: Training, bus: WireSet, tests_run: Int) -> Text {
   cost = "after {tests_run} pattern tests"
   match training.outcome {
-    :accepted(tuning) => "Accepted {speed_name(tuning.settings.speed)} {cost}."
+    :accepted(tuning) =>
+      "Accepted {speed_name(tuning.settings.speed)}{lanes_text(tuning.settings, bus)} {cost}."
     :incomplete(tuning) =>
       "No speed was accepted {cost}. The other wires pass at {speed_name(tuning.settings.speed)}."
     :no_speed => "No speed was accepted {cost}."
@@ -144,10 +158,11 @@ fn paragraph(take lines: List<Text>) -> List<Text> {
 spec fn is_report_of(lines: [Text], booted: Boot, bus: WireSet, tests_run: Int) -> Bool {
   lines.last() is some(line) and match booted {
     :restored(settings, _) => line
-      == "Accepted the saved settings for {settings.speed.rate} MT/s after {tests_run} pattern tests."
+      == "Accepted the saved settings for {settings.speed.rate} MT/s{lanes_text(settings, bus)} after {tests_run} pattern tests."
     :trained(training, _) => if training.outcome is :accepted(tuning) {
-      line == "Accepted {tuning.settings.speed.rate} MT/s after {tests_run} pattern tests."
-        and diagram.shows(lines, tuning.settings, bus)
+      line
+          == "Accepted {tuning.settings.speed.rate} MT/s{lanes_text(tuning.settings, bus)} after {tests_run} pattern tests."
+        and diagram.shows(lines, tuning.settings, tuning.settings.wiring.in_use(bus))
     } else {
       line.starts_with("No speed was accepted")
     }
@@ -167,7 +182,7 @@ pub fn boot_report(booted: Boot, bus: WireSet, margin: Margin, tests_run: Int) -
     :restored(settings, known) => {
       lines = if known is some(diagnosis) { diagnosis_lines(diagnosis) } else { [] }
       paragraph(lines) + [
-        "Accepted the saved settings for {speed_name(settings.speed)} after {tests_run} pattern tests.",
+        "Accepted the saved settings for {speed_name(settings.speed)}{lanes_text(settings, bus)} after {tests_run} pattern tests.",
       ]
     }
     :trained(training, stale) => {
@@ -179,7 +194,7 @@ pub fn boot_report(booted: Boot, bus: WireSet, margin: Margin, tests_run: Int) -
       lines
         + paragraph(findings(training, bus))
         + paragraph(margins(training, margin))
-        + [verdict(training, tests_run)]
+        + [verdict(training, bus, tests_run)]
     }
   }
 }

@@ -98,8 +98,8 @@ fn Simulator.draw_noise(edit self) -> Noise {
 }
 
 fn Simulator.passes(self, wire: Wire, pattern: Pattern, noise: Noise) -> Bool {
-  // Without a strobe, nothing is captured at all.
-  if has(@unstrobed, wire) { return false }
+  // Without a strobe, or in a lane that's off, nothing is captured at all.
+  if has(@unstrobed, wire) or @registers.wiring.lanes[lane_of(wire)] == :off { return false }
 
   eye = if @registers.wiring.is_on_spare(wire) {
     // A spare that isn't fitted reads low, as a dead one does.

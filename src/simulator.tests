@@ -77,3 +77,9 @@ test "a dead or missing spare is stuck low once it's put in, and a spare needs i
     expect ~probe(registers, each(Pattern.ones, :stress)) == 0xef_ef
   }
 }
+
+test "a lane that's switched off fails every pattern" with Phy = Simulator(even_board(2), 1) {
+  var registers = Registers {}
+  registers.wiring.lanes[0] = :off
+  expect ~probe(registers, each(Pattern.all)) == 0xff_00
+}

@@ -32,10 +32,10 @@ pub fn Boot.settings(self) -> Registers? {
   }
 }
 
-// Whether any newly accepted settings were trained on the whole of this bus.
+// Whether any newly accepted settings were trained on all the wires of this bus that they use.
 pub spec fn Boot.covers(self, bus: WireSet) -> Bool {
-  if self is :trained(training, _) and training.outcome is :accepted(_) {
-    training.survey.wires == bus and bus != 0
+  if self is :trained(training, _) and training.outcome is :accepted(tuning) {
+    training.survey.wires == tuning.settings.wiring.in_use(bus) and training.survey.wires != 0
   } else {
     true
   }
@@ -43,16 +43,20 @@ pub spec fn Boot.covers(self, bus: WireSet) -> Bool {
 
 fn check_saved(settings: Registers, known: Diagnosis?, bus: WireSet, margin: Margin) fails Stale {
   if known is some(diagnosis) and diagnosis.wiring != settings.wiring { fail Stale.rewired }
-  check_margins(settings, bus, margin) catch shortfall { fail Stale.short(shortfall) }
+  in_use = settings.wiring.in_use(bus)
+  check_margins(settings, in_use, margin) catch shortfall { fail Stale.short(shortfall) }
 
-  dead = (known?.unrepaired() else 0) & bus
+  dead = (known?.unrepaired() else 0) & in_use
   if dead != 0 { fail Stale.dead(dead) }
 }
 
 pub fn boot(saved: Registers?, bus: WireSet, fallbacks: Fallbacks, margin: Margin) -> Boot
     uses Phy {
   // Whether they're saved or new, settings are used only if they passed during this boot.
-  claim if result.settings() is some(settings) { passed_with_margin(settings, bus, margin) }
+  claim if result.settings() is some(settings) {
+    passed_with_margin(settings, settings.wiring.in_use(bus), margin)
+  }
+
   claim if result.settings() is some(settings) {
     last Phy.load(loaded) returned _ and loaded == settings
   }
@@ -65,7 +69,7 @@ pub fn boot(saved: Registers?, bus: WireSet, fallbacks: Fallbacks, margin: Margi
   claim if result is :restored(_, none) { Phy.run.calls.size == 5 and never_failed(bus) }
 
   claim if result is :trained(_, _) and result.settings() is some(settings) {
-    was_confirmed(settings, bus, margin)
+    was_confirmed(settings, settings.wiring.in_use(bus), margin)
   }
 
   // It trains only if there are no saved settings or they've failed, and reports what it found.
@@ -79,7 +83,10 @@ pub fn boot(saved: Registers?, bus: WireSet, fallbacks: Fallbacks, margin: Margi
   claim if result is :trained(_, some(:short(:failed(point, failed))))
       and result.settings() is some(settings) {
     saved is some(refused)
-      and Refusal { settings: refused, point, wires: failed }.is_heeded_by(settings, bus)
+      and Refusal { settings: refused, point, wires: failed }.is_heeded_by(
+        settings,
+        settings.wiring.in_use(bus),
+      )
   }
 
   claim result.covers(bus)
@@ -92,8 +99,8 @@ pub fn boot(saved: Registers?, bus: WireSet, fallbacks: Fallbacks, margin: Margi
 
   settings = saved else return :trained(train(bus, diagnose(bus, fallbacks), margin), none)
 
-  // A spare would pass the check just as well on a board that has been mended, and would hide the
-  // dead wire on one that hasn't. Only the steady patterns can tell.
+  // The check can't see a wire that's been replaced or switched off. Only the steady patterns can
+  // name it, or tell that it's been mended.
   known = if settings.wiring == Wiring {} { none } else { some(diagnose(bus, fallbacks)) }
   check_saved(settings, known, bus, margin) catch stale {
     refusal = if stale is :short(:failed(point, failed)) {

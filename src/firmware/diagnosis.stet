@@ -3,11 +3,16 @@ pub module
 
 import ./continuity { Faults, find_faults }
 import ./phy { Phy }
-import ./wires { Lane, WireSet, first_wire, max_lanes, only, whole_lane, wires_per_lane }
+import ./wires {
+  Lane, LaneCount, WireSet, first_wire, max_lanes, only, whole_lane, whole_lanes, wires_per_lane,
+}
 import ./wiring { Route, Wiring }
 
 // What the firmware can fall back on if a wire is dead. By default there's nothing.
-pub data Fallbacks { has_spare: [Bool; max_lanes] = [false; max_lanes] }
+pub data Fallbacks {
+  has_spare: [Bool; max_lanes] = [false; max_lanes],
+  min_lanes: LaneCount = max_lanes,
+}
 
 pub data Diagnosis {
   // These are of the board's own wires, so a repair doesn't hide one.
@@ -35,6 +40,16 @@ fn repair_for(faults: Faults, lane: Lane) -> Route {
   :as_built
 }
 
+// Switches off every lane that still has a dead wire, or none if that would leave too few.
+fn Diagnosis.without_bad_lanes(self, bus: WireSet, min_lanes: LaneCount) -> Wiring {
+  var wiring = @wiring
+  for lane in 0..max_lanes {
+    if @unrepaired() & whole_lane(lane) != 0 { wiring.lanes[lane] = :off }
+  }
+
+  if whole_lanes(wiring.in_use(bus)) >= min_lanes { wiring } else { @wiring }
+}
+
 pub fn diagnose(bus: WireSet, fallbacks: Fallbacks) -> Diagnosis uses Phy {
   faults = find_faults(bus, Wiring {})
   var tried = Wiring {}
@@ -49,5 +64,5 @@ pub fn diagnose(bus: WireSet, fallbacks: Fallbacks) -> Diagnosis uses Phy {
     if diagnosis.has_dead_spare(lane) { diagnosis.wiring.lanes[lane] = :as_built }
   }
 
-  diagnosis
+  Diagnosis { ..diagnosis, wiring: diagnosis.without_bad_lanes(bus, fallbacks.min_lanes) }
 }

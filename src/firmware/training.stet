@@ -10,7 +10,7 @@ import ./wires { WireSet }
 
 pub type Outcome =
   | accepted(Tuning)
-  | incomplete(Tuning)  // The wires that could be trained passed, but they aren't the whole bus.
+  | incomplete(Tuning)  // The wires that could be trained passed, but they aren't all those in use.
   | no_speed
 
 pub data Training {
@@ -30,14 +30,15 @@ pub fn train(
   margin: Margin,
   refusal: Refusal? = none,
 ) -> Training uses Phy {
-  claim if result.outcome is :accepted(tuning) { passed_with_margin(tuning.settings, bus, margin) }
-  claim if result.outcome is :accepted(tuning) { was_confirmed(tuning.settings, bus, margin) }
+  spec used = diagnosis.wiring.in_use(bus)
+  claim if result.outcome is :accepted(tuning) { passed_with_margin(tuning.settings, used, margin) }
+  claim if result.outcome is :accepted(tuning) { was_confirmed(tuning.settings, used, margin) }
   claim if result.outcome is :accepted(tuning) {
     last Phy.load(loaded) returned _ and loaded == tuning.settings
   }
 
   claim if result.outcome is :accepted(tuning) and refusal is some(refused) {
-    refused.is_heeded_by(tuning.settings, bus)
+    refused.is_heeded_by(tuning.settings, used)
   }
 
   // The report says that the other wires pass, though the speed can't be accepted.
@@ -59,12 +60,13 @@ pub fn train(
   claim result.diagnosis == diagnosis
   claim if result.outcome is :accepted(tuning) { tuning.settings.wiring == diagnosis.wiring }
 
-  claim if result.outcome is :accepted(_) { result.survey.wires == bus and bus != 0 }
+  claim if result.outcome is :accepted(_) { result.survey.wires == used and used != 0 }
 
-  // A speed is accepted only if every dead wire has been repaired.
-  claim if result.outcome is :accepted(_) { diagnosis.unrepaired() & bus == 0 }
+  // A speed is accepted only if every dead wire has been repaired or switched off.
+  claim if result.outcome is :accepted(_) { diagnosis.unrepaired() & used == 0 }
 
-  known = survey(:mt1600, diagnosis.wiring, bus & ~diagnosis.unrepaired(), margin)
+  in_use = diagnosis.wiring.in_use(bus)
+  known = survey(:mt1600, diagnosis.wiring, in_use & ~diagnosis.unrepaired(), margin)
   var training = Training {
     diagnosis,
     survey: known,
@@ -82,7 +84,7 @@ pub fn train(
 
     // Measuring the voltage edges has left the threshold somewhere else.
     Phy.load(tuning.settings)
-    training.outcome = if known.wires == bus { :accepted(tuning) } else { :incomplete(tuning) }
+    training.outcome = if known.wires == in_use { :accepted(tuning) } else { :incomplete(tuning) }
     break
   }
 

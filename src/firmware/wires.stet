@@ -30,6 +30,22 @@ pub fn whole_bus(lanes: LaneCount) -> WireSet {
   u64.max_value() >> (max_wires - lanes * wires_per_lane)
 }
 
+// Counts the lanes that have all their wires in this set.
+pub fn whole_lanes(set: WireSet) -> Int {
+  var count = 0
+  for lane in 0..max_lanes {
+    if whole_lane(lane) & ~set == 0 { count += 1 }
+  }
+
+  count
+}
+
+test whole_lanes {
+  0x7f            => 0
+  0xff_01_ff      => 2
+  u64.max_value() => 8
+}
+
 test whole_bus {
   1 => 0xff
   3 => 0xff_ffff

@@ -1,11 +1,12 @@
 // Which of the board's wires carry the data. Each lane has a register for that.
 pub module
 
-import ./wires { Position, Wire, WireSet, lane_of, max_lanes, max_wires, only, wires_per_lane }
+import ./wires { Position, Wire, WireSet, has, lane_of, max_lanes, max_wires, only, wires_per_lane }
 
 pub type Route =
   | as_built
   | spare_for(Position)  // The spare takes over that wire's name and delay line.
+  | off
 
 pub data Wiring { lanes: [Route; max_lanes] = [:as_built; max_lanes] }
 
@@ -17,6 +18,16 @@ pub fn Wiring.on_spares(self) -> WireSet {
   var found: WireSet = 0
   for wire in 0..max_wires {
     if @is_on_spare(wire) { found |= only(wire) }
+  }
+
+  found
+}
+
+// Returns the wires of this bus whose lanes aren't switched off.
+pub fn Wiring.in_use(self, bus: WireSet) -> WireSet {
+  var found: WireSet = 0
+  for wire in 0..max_wires {
+    if has(bus, wire) and @lanes[lane_of(wire)] != :off { found |= only(wire) }
   }
 
   found
