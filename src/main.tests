@@ -7,7 +7,7 @@ import server/scenarios {
 import firmware/phy { Speed }
 import firmware/wires { LaneCount }
 import ./oracle
-import ./samples { even_board, random_board, skewed_board, without_noise }
+import ./samples { dead_lines, even_board, random_board, skewed_board, without_noise }
 
 const small: [u8] = embed "../boards/small.json"
 const broken: [u8] = embed "../boards/broken.json"
@@ -46,24 +46,6 @@ fn kill_some(edit rng: random.Rng, take board: Board) -> Board {
   }
 
   board
-}
-
-// What the report should say is dead, from the board's description alone.
-fn dead_lines(board: Board) -> List<Text> {
-  var lines = List<Text>()
-  for wire in 0..8 * board.lanes.size {
-    if board.dead_strobes.has(wire / 8) { continue }
-    if board.stuck_low.has(wire) { lines.push("Dead wire: DQ{wire} is stuck low.") }
-    if board.stuck_high.has(wire) { lines.push("Dead wire: DQ{wire} is stuck high.") }
-  }
-
-  for lane in 0..board.lanes.size {
-    if board.dead_strobes.has(lane) {
-      lines.push("Dead wire: strobe DQS{lane}, so DQ{8 * lane}-DQ{8 * lane + 7} can't be tested.")
-    }
-  }
-
-  lines
 }
 
 fn expect_dead_wires_named(run: CommandResult, board: Board) {

@@ -63,3 +63,21 @@ pub fn without_noise(take board: Board) -> Board {
 
   board
 }
+
+// What the report should say is dead, from the board's description alone.
+pub fn dead_lines(board: Board) -> List<Text> {
+  var lines = List<Text>()
+  for wire in 0..8 * board.lanes.size {
+    if board.dead_strobes.has(wire / 8) { continue }
+    if board.stuck_low.has(wire) { lines.push("Dead wire: DQ{wire} is stuck low.") }
+    if board.stuck_high.has(wire) { lines.push("Dead wire: DQ{wire} is stuck high.") }
+  }
+
+  for lane in 0..board.lanes.size {
+    if board.dead_strobes.has(lane) {
+      lines.push("Dead wire: strobe DQS{lane}, so DQ{8 * lane}-DQ{8 * lane + 7} can't be tested.")
+    }
+  }
+
+  lines
+}
