@@ -15,8 +15,12 @@ pub fn Wiring.is_on_spare(self, wire: Wire) -> Bool {
 }
 
 pub fn Wiring.on_spares(self) -> WireSet {
+  claim every wire in 0..64 { has(result, wire) == (@lanes[wire / 8] == :spare_for(wire % 8)) }
+
   var found: WireSet = 0
   for wire in 0..max_wires {
+    invariant every done in 0..64 { has(found, done) == (done < wire and @is_on_spare(done)) }
+
     if @is_on_spare(wire) { found |= only(wire) }
   }
 
@@ -25,8 +29,14 @@ pub fn Wiring.on_spares(self) -> WireSet {
 
 // Returns the wires of this bus whose lanes aren't switched off.
 pub fn Wiring.in_use(self, bus: WireSet) -> WireSet {
+  claim every wire in 0..64 { has(result, wire) == (has(bus, wire) and @lanes[wire / 8] != :off) }
+
   var found: WireSet = 0
   for wire in 0..max_wires {
+    invariant every done in 0..64 {
+      has(found, done) == (done < wire and has(bus, done) and @lanes[done / 8] != :off)
+    }
+
     if has(bus, wire) and @lanes[lane_of(wire)] != :off { found |= only(wire) }
   }
 
