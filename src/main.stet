@@ -130,6 +130,13 @@ fn run(options: Options) -> Bool {
       and any read_board returned layout { tested == wires.whole_bus(layout.lanes.size) }
   }
 
+  // It may run on as few lanes as were allowed, which the board has, and by default on no fewer.
+  claim before boot(_, tested, allowed, _) {
+    wires.whole_lanes(tested) >= allowed.min_lanes and any read_board returned layout {
+      allowed.min_lanes == (options.min_lanes else layout.lanes.size)
+    }
+  }
+
   claim before boot(candidate, _, _, _) { settings_to_check returned candidate }
 
   // A boot is called off only for a file that can't be used, or for too many lanes.

@@ -7,7 +7,9 @@ import firmware/margin { Margin, Point, Shortfall }
 import firmware/phy { Registers, Speed }
 import firmware/training { Training }
 import firmware/tuning { Rejection }
-import firmware/wires { WireSet, first_wire, has, max_lanes, max_wires, whole_lane, whole_lanes }
+import firmware/wires {
+  Wire, WireSet, first_wire, has, max_lanes, max_wires, whole_lane, whole_lanes,
+}
 import ./diagram
 
 // Neighbors are joined, as in "DQ0, DQ4-DQ6".
@@ -26,9 +28,22 @@ fn wire_names(set: WireSet) -> Text {
 
 fn speed_name(speed: Speed) -> Text { "{speed.rate} MT/s" }
 
+spec fn names_if_stuck(lines: [Text], faults: Faults, wire: Wire) -> Bool {
+  (not has(faults.stuck_low, wire) or lines.has("Dead wire: DQ{wire} is stuck low."))
+    and (not has(faults.stuck_high, wire) or lines.has("Dead wire: DQ{wire} is stuck high."))
+}
+
+spec fn names_stuck_wires(lines: [Text], faults: Faults) -> Bool {
+  every wire in 0..64 { names_if_stuck(lines, faults, wire) }
+}
+
 fn fault_lines(faults: Faults) -> List<Text> {
+  claim names_stuck_wires(result, faults)
+
   var lines = List<Text>()
   for wire in 0..max_wires {
+    invariant every done in 0..wire { names_if_stuck(lines, faults, done) }
+
     if has(faults.stuck_low, wire) { lines.push("Dead wire: DQ{wire} is stuck low.") }
     if has(faults.stuck_high, wire) { lines.push("Dead wire: DQ{wire} is stuck high.") }
   }
@@ -44,6 +59,8 @@ fn fault_lines(faults: Faults) -> List<Text> {
 
 // Names what's dead, and says what was done about it.
 fn diagnosis_lines(diagnosis: Diagnosis) -> List<Text> {
+  claim names_stuck_wires(result, diagnosis.faults)
+
   var lines = fault_lines(diagnosis.faults)
   for lane in 0..max_lanes {
     if diagnosis.has_dead_spare(lane) { lines.push("Dead wire: spare SP{lane}.") }
@@ -98,6 +115,8 @@ fn rejection_text(rejection: Rejection) -> Text {
 
 // Says what was wrong with the board, and with each speed that was rejected.
 fn findings(training: Training, bus: WireSet) -> List<Text> {
+  claim names_stuck_wires(result, training.diagnosis.faults)
+
   var lines = diagnosis_lines(training.diagnosis)
   eyeless = training.survey.eyeless
   if eyeless != 0 {
@@ -173,6 +192,9 @@ spec fn is_report_of(lines: [Text], booted: Boot, bus: WireSet, tests_run: Int) 
 pub fn boot_report(booted: Boot, bus: WireSet, margin: Margin, tests_run: Int) -> List<Text> {
   proved require booted.covers(bus)
   claim is_report_of(result, booted, bus, tests_run)
+
+  // A repair never hides a dead wire, and nor does a lane that's off.
+  claim if booted.diagnosis() is some(found) { names_stuck_wires(result, found.faults) }
 
   // The exit code goes by `settings`, so the two can't disagree.
   claim result.last() is some(line)

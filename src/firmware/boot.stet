@@ -7,7 +7,7 @@ import ./phy { Phy, Registers }
 import ./refusal { Refusal }
 import ./training { Training, train }
 import ./tuning { was_confirmed }
-import ./wires { WireSet }
+import ./wires { WireSet, whole_lanes }
 import ./wiring { Wiring }
 
 // Why saved settings were refused.
@@ -32,6 +32,14 @@ pub fn Boot.settings(self) -> Registers? {
   }
 }
 
+// What the steady patterns found, if this boot ran them.
+pub spec fn Boot.diagnosis(self) -> Diagnosis? {
+  match self {
+    :restored(_, known) => known
+    :trained(training, _) => training.diagnosis
+  }
+}
+
 // Whether any newly accepted settings were trained on all the wires of this bus that they use.
 pub spec fn Boot.covers(self, bus: WireSet) -> Bool {
   if self is :trained(training, _) and training.outcome is :accepted(tuning) {
@@ -42,6 +50,27 @@ pub spec fn Boot.covers(self, bus: WireSet) -> Bool {
 }
 
 fn check_saved(settings: Registers, known: Diagnosis?, bus: WireSet, margin: Margin) fails Stale {
+  // Saved settings get five tests and no second try, and are refused only for the reason given.
+  spec used = settings.wiring.in_use(bus)
+  claim if succeeds { Phy.run.calls.size == 5 and never_failed(used) }
+  claim if succeeds and known is some(diagnosis) {
+    diagnosis.wiring == settings.wiring and diagnosis.unrepaired() & used == 0
+  }
+
+  claim if fails :rewired {
+    known is some(diagnosis) and diagnosis.wiring != settings.wiring
+  }
+
+  claim if fails :short(_) {
+    any check_margins(checked, tested, required) failed _ {
+      checked == settings and tested == used and required == margin
+    }
+  }
+
+  claim if fails :dead(_) {
+    known is some(diagnosis) and diagnosis.unrepaired() & used != 0
+  }
+
   if known is some(diagnosis) and diagnosis.wiring != settings.wiring { fail Stale.rewired }
   in_use = settings.wiring.in_use(bus)
   check_margins(settings, in_use, margin) catch shortfall { fail Stale.short(shortfall) }
@@ -61,12 +90,41 @@ pub fn boot(saved: Registers?, bus: WireSet, fallbacks: Fallbacks, margin: Margi
     last Phy.load(loaded) returned _ and loaded == settings
   }
 
+  // The steady patterns are run once at most, and what they found is reported.
+  claim diagnose.calls.size <= 1
+  claim if result.diagnosis() is some(reported) {
+    any diagnose(searched, allowed) returned found {
+      searched == bus and allowed == fallbacks and found == reported
+    }
+  }
+
+  // Data never runs on a wire or a spare that's been found dead. Only saved settings with no repair
+  // and no lane off go without the steady patterns.
+  claim if result.settings() is some(settings) {
+    if result.diagnosis() is some(found) {
+      found.wiring == settings.wiring and found.is_sound(bus)
+    } else {
+      settings.wiring == Wiring {}
+    }
+  }
+
+  // Nor does it run on fewer lanes than were allowed.
+  claim if result.settings() is some(settings) and whole_lanes(bus) >= fallbacks.min_lanes {
+    whole_lanes(settings.wiring.in_use(bus)) >= fallbacks.min_lanes
+  }
+
   // Saved settings get one try, and new ones have passed three times running.
   claim if result is :restored(settings, known) {
     saved == settings and (known is none) == (settings.wiring == Wiring {})
   }
 
   claim if result is :restored(_, none) { Phy.run.calls.size == 5 and never_failed(bus) }
+  claim check_saved.calls.size <= 1
+  claim if result is :restored(settings, _) {
+    any check_saved(checked, _, tested, required) returned _ {
+      checked == settings and tested == bus and required == margin
+    }
+  }
 
   claim if result is :trained(_, _) and result.settings() is some(settings) {
     was_confirmed(settings, settings.wiring.in_use(bus), margin)

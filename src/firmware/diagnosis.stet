@@ -4,7 +4,8 @@ pub module
 import ./continuity { Faults, find_faults }
 import ./phy { Phy }
 import ./wires {
-  Lane, LaneCount, WireSet, first_wire, max_lanes, only, whole_lane, whole_lanes, wires_per_lane,
+  Lane, LaneCount, Wire, WireSet, first_wire, has, max_lanes, only, whole_lane, whole_lanes,
+  wires_per_lane,
 }
 import ./wiring { Route, Wiring }
 
@@ -29,8 +30,31 @@ pub fn Diagnosis.has_dead_spare(self, lane: Lane) -> Bool {
   @with_dead_spare & whole_lane(lane) != 0
 }
 
+// Whether nothing that was found to be dead would carry data.
+pub spec fn Diagnosis.is_sound(self, bus: WireSet) -> Bool {
+  every wire in 0..64 {
+    route = @wiring.lanes[wire / 8]
+    if has(bus, wire) and route != :off {
+      not has(
+        if route == :spare_for(wire % 8) { @with_dead_spare } else { @faults.unusable() },
+        wire,
+      )
+    }
+  }
+}
+
+// Whether this is the only dead wire of a lane whose strobe works.
+spec fn is_lone_fault(faults: Faults, wire: Wire) -> Bool {
+  not faults.has_dead_strobe(wire / 8) and faults.unusable() & whole_lane(wire / 8) == only(wire)
+}
+
 // A spare is only worth putting in if it would make its lane whole.
 fn repair_for(faults: Faults, lane: Lane) -> Route {
+  claim result != :off
+  claim every position in 0..8 {
+    (result == :spare_for(position)) == is_lone_fault(faults, 8 * lane + position)
+  }
+
   if faults.has_dead_strobe(lane) { return :as_built }
   dead = faults.unusable() & whole_lane(lane)
   for position in 0..wires_per_lane {
@@ -40,29 +64,102 @@ fn repair_for(faults: Faults, lane: Lane) -> Route {
   :as_built
 }
 
-// Switches off every lane that still has a dead wire, or none if that would leave too few.
-fn Diagnosis.without_bad_lanes(self, bus: WireSet, min_lanes: LaneCount) -> Wiring {
-  var wiring = @wiring
-  for lane in 0..max_lanes {
-    if @unrepaired() & whole_lane(lane) != 0 { wiring.lanes[lane] = :off }
+// Puts in every spare that would make its lane whole.
+fn repairs_to_try(faults: Faults, has_spare: [Bool; max_lanes]) -> Wiring {
+  claim every lane in 0..8 { result.lanes[lane] != :off }
+  claim every wire in 0..64 {
+    result.is_on_spare(wire) == (has_spare[wire / 8] and is_lone_fault(faults, wire))
   }
 
-  if whole_lanes(wiring.in_use(bus)) >= min_lanes { wiring } else { @wiring }
+  var wiring = Wiring {}
+  for lane in 0..max_lanes {
+    if has_spare[lane] { wiring.lanes[lane] = repair_for(faults, lane) }
+  }
+
+  wiring
+}
+
+// Takes out the spares of these wires.
+fn without_spares(tried: Wiring, dead: WireSet) -> Wiring {
+  claim every lane in 0..8 { (result.lanes[lane] == :off) == (tried.lanes[lane] == :off) }
+  claim every wire in 0..64 {
+    result.is_on_spare(wire) == (tried.is_on_spare(wire) and not has(dead, wire))
+  }
+
+  var wiring = tried
+  for lane, route in tried.lanes {
+    if route is :spare_for(position) and has(dead, first_wire(lane) + position) {
+      wiring.lanes[lane] = :as_built
+    }
+  }
+
+  wiring
+}
+
+// Switches off every lane that has one of these wires.
+fn without_lanes(repaired: Wiring, dead: WireSet) -> Wiring {
+  claim every lane in 0..8 {
+    result.lanes[lane] == if dead & whole_lane(lane) != 0 { :off } else { repaired.lanes[lane] }
+  }
+
+  var wiring = repaired
+  for lane in 0..max_lanes {
+    if dead & whole_lane(lane) != 0 { wiring.lanes[lane] = :off }
+  }
+
+  wiring
 }
 
 pub fn diagnose(bus: WireSet, fallbacks: Fallbacks) -> Diagnosis uses Phy {
-  faults = find_faults(bus, Wiring {})
-  var tried = Wiring {}
-  for lane, has_spare in fallbacks.has_spare {
-    if has_spare { tried.lanes[lane] = repair_for(faults, lane) }
+  // The faults are those of the whole bus as it was built, whatever is done about them.
+  claim any find_faults(searched, tested) returned found {
+    searched == bus and tested == Wiring {} and found == result.faults
   }
 
+  // A spare is left in exactly when it makes its lane whole, and it has passed in that very place.
+  claim every wire in 0..64 {
+    result.wiring.is_on_spare(wire)
+      == (fallbacks.has_spare[wire / 8]
+        and is_lone_fault(result.faults, wire)
+        and not has(result.with_dead_spare, wire))
+  }
+
+  claim result.wiring.on_spares() == 0 or any find_faults(searched, tested) returned found {
+    found.unusable() == result.with_dead_spare and every wire in 0..64 {
+      if result.wiring.is_on_spare(wire) { has(searched, wire) and tested.is_on_spare(wire) }
+    }
+  }
+
+  // A lane is switched off exactly when it's bad, and enough lanes aren't.
+  claim every lane in 0..8 {
+    (result.wiring.lanes[lane] == :off)
+      == (result.unrepaired() & whole_lane(lane) != 0
+        and whole_lanes(bus & ~result.unrepaired()) >= fallbacks.min_lanes)
+  }
+
+  claim result.wiring.in_use(bus) == bus
+    or whole_lanes(result.wiring.in_use(bus)) >= fallbacks.min_lanes
+
+  claim Phy.run.calls.size <= 4
+
+  faults = find_faults(bus, Wiring {})
+  tried = repairs_to_try(faults, fallbacks.has_spare)
   on_spares = tried.on_spares()
   with_dead_spare = if on_spares == 0 { 0 } else { find_faults(on_spares, tried).unusable() }
-  var diagnosis = Diagnosis { faults, with_dead_spare, wiring: tried }
-  for lane in 0..max_lanes {
-    if diagnosis.has_dead_spare(lane) { diagnosis.wiring.lanes[lane] = :as_built }
+  repaired = Diagnosis { faults, with_dead_spare, wiring: without_spares(tried, with_dead_spare) }
+
+  dead = repaired.unrepaired()
+  if whole_lanes(bus & ~dead) < fallbacks.min_lanes { return repaired }
+
+  // A lane that's been repaired is never bad, so switching lanes off undoes no repair.
+  prove every wire in 0..64 {
+    if repaired.wiring.is_on_spare(wire) { dead & whole_lane(wire / 8) == 0 }
+  } by {
+    prove is_lone_fault(faults, wire) and has(repaired.wiring.on_spares(), wire)
   }
 
-  Diagnosis { ..diagnosis, wiring: diagnosis.without_bad_lanes(bus, fallbacks.min_lanes) }
+  wiring = without_lanes(repaired.wiring, dead)
+  proof wires.same_wires(wiring.on_spares(), repaired.wiring.on_spares())
+  proof wires.keeps_whole_lanes(wiring.in_use(bus), bus & ~dead)
+  Diagnosis { ..repaired, wiring }
 }

@@ -32,12 +32,28 @@ pub fn whole_bus(lanes: LaneCount) -> WireSet {
 
 // Counts the lanes that have all their wires in this set.
 pub fn whole_lanes(set: WireSet) -> Int {
+  claim result == range_list(0, 8).count(lane => (set >> (8 * lane)) & 0xff == 0xff)
+
   var count = 0
   for lane in 0..max_lanes {
     if whole_lane(lane) & ~set == 0 { count += 1 }
   }
 
   count
+}
+
+pub proof fn same_wires(a: WireSet, b: WireSet) {
+  require every wire in 0..64 { has(a, wire) == has(b, wire) }
+  claim a == b by bits
+}
+
+// A set has all of another's whole lanes if it only lacks wires of the lanes that aren't whole.
+pub proof fn keeps_whole_lanes(set: WireSet, other: WireSet) {
+  require every lane in 0..8 {
+    if whole_lane(lane) & ~other == 0 { whole_lane(lane) & ~set == 0 }
+  }
+
+  claim whole_lanes(set) >= whole_lanes(other)
 }
 
 test whole_lanes {

@@ -15,7 +15,9 @@ pub fn Wiring.is_on_spare(self, wire: Wire) -> Bool {
 }
 
 pub fn Wiring.on_spares(self) -> WireSet {
-  claim every wire in 0..64 { has(result, wire) == (@lanes[wire / 8] == :spare_for(wire % 8)) }
+  claim every wire in 0..64 {
+    has(result, wire) == (@lanes[wire / 8] == :spare_for(wire % 8))
+  }
 
   var found: WireSet = 0
   for wire in 0..max_wires {
@@ -29,7 +31,11 @@ pub fn Wiring.on_spares(self) -> WireSet {
 
 // Returns the wires of this bus whose lanes aren't switched off.
 pub fn Wiring.in_use(self, bus: WireSet) -> WireSet {
-  claim every wire in 0..64 { has(result, wire) == (has(bus, wire) and @lanes[wire / 8] != :off) }
+  claim every wire in 0..64 {
+    has(result, wire) == (has(bus, wire) and @lanes[wire / 8] != :off)
+  }
+
+  claim if self == Wiring {} { result == bus }
 
   var found: WireSet = 0
   for wire in 0..max_wires {
@@ -40,5 +46,6 @@ pub fn Wiring.in_use(self, bus: WireSet) -> WireSet {
     if has(bus, wire) and @lanes[lane_of(wire)] != :off { found |= only(wire) }
   }
 
+  prove if self == Wiring {} { found == bus } by { wires.same_wires(found, bus) }
   found
 }
