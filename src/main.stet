@@ -21,8 +21,7 @@ data Options {
   retrain: Bool,  // train even if the saved settings would pass
   time_margin: MarginPs = 30,  // how much earlier and later every wire has to pass
   voltage_margin: MarginMv = 60,  // how much lower and higher every wire has to pass
-  // switch bad lanes off if this many are left (default: all that are fitted)
-  min_lanes: LaneCount?,
+  min_lanes: LaneCount?,  // the fewest lanes to run on, if not all that are fitted
   seed: u64 = 1,  // the seed of the board's noise
 }
 

@@ -227,6 +227,11 @@ test wire_names {
   0xc000_0000_0000_0180 => "DQ7-DQ8, DQ62-DQ63"
 }
 
+test stale_text {
+  :short(:out_of_reach) => "the margin runs off the end of a register"
+  :dead(0b10)           => "DQ1 failed a steady pattern"
+}
+
 test rejection_text {
   :no_eye(0b110)                        => "no passing region was found for DQ1-DQ2"
   :no_shared_threshold                  => "no threshold was found at which every wire passes"

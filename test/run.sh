@@ -37,6 +37,18 @@ expect_text out 'no passing region was found'
 expect_exit 1 "$PROGRAM" "$boards/broken.json"
 expect_text out 'Dead wire: DQ5 is stuck low.'
 
+expect_exit 1 "$PROGRAM" "$boards/repairable.json"
+expect_exit 0 "$PROGRAM" "$boards/repairable.json" --min-lanes 2 --settings repaired
+expect_exit 0 "$PROGRAM" "$boards/repairable.json" --min-lanes 2 --settings repaired
+expect_text out 'Accepted the saved settings for 4800 MT/s on 2 of 3 lanes after 9 pattern tests.'
+
+# The longest search again, with seven lanes repaired and the eighth switched off.
+sed 's/"noise_mv"/"spare_mm": 50, &/; 1s/{/{"stuck_low": [0, 9, 18, 27, 36, 45, 54, 62, 63],/' \
+  harsh.json > worn.json
+expect_exit 0 "$PROGRAM" worn.json --time-margin 0 --voltage-margin 0 --min-lanes 7
+[ "$(grep -c '^Repaired' out)" = 7 ]
+expect_text out 'on 7 of 8 lanes'
+
 expect_exit 2 "$PROGRAM" missing
 expect_text err 'no such file or folder'
 
