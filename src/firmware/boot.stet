@@ -120,10 +120,12 @@ pub fn boot(saved: Registers?, bus: WireSet, fallbacks: Fallbacks, margin: Margi
 
   claim if result is :restored(_, none) { Phy.run.calls.size == 5 and never_failed(bus) }
   claim check_saved.calls.size <= 1
-  claim if result is :restored(settings, _) {
-    any check_saved(checked, _, tested, required) returned _ {
-      checked == settings and tested == bus and required == margin
-    }
+  claim if result is :restored(_, _) { check_saved returned _ }
+  claim before check_saved(checked, known, tested, required) {
+    saved == checked
+      and tested == bus
+      and required == margin
+      and (known is none or any diagnose returned found { known == found })
   }
 
   claim if result is :trained(_, _) and result.settings() is some(settings) {

@@ -124,9 +124,13 @@ pub fn diagnose(bus: WireSet, fallbacks: Fallbacks) -> Diagnosis uses Phy {
         and not has(result.with_dead_spare, wire))
   }
 
-  claim result.wiring.on_spares() == 0 or any find_faults(searched, tested) returned found {
-    found.unusable() == result.with_dead_spare and every wire in 0..64 {
-      if result.wiring.is_on_spare(wire) { has(searched, wire) and tested.is_on_spare(wire) }
+  claim every wire in 0..64 {
+    if fallbacks.has_spare[wire / 8] and is_lone_fault(result.faults, wire) {
+      any find_faults(searched, tested) returned found {
+        has(searched, wire)
+          and tested.is_on_spare(wire)
+          and found.unusable() == result.with_dead_spare
+      }
     }
   }
 
