@@ -1,21 +1,28 @@
 # Notes
 
 ## Open questions
-None.
+- What should `--swap` do when something in that wire's lane is dead? The ticket doesn't say. Rule 8
+  comes first, so the swap gives way and the boot goes on: a dead wire gets the spare, a dead spare
+  leaves the wire where it is, and a bad lane stays bad. The report names what's dead and has no
+  "Swapped" line, and the exit code is still 0 if a speed is accepted. Would you rather have a line
+  that says the swap wasn't made, or have such a boot refused?
 
 ## Rules that must always hold
 1. A speed is accepted only if every wire in use passed a test during this boot at the chosen
-   setting, and at the required margin earlier, later, lower and higher, with the very repairs that
-   are left in place.
+   setting, and at the required margin earlier, later, lower and higher, with the very repairs and
+   swap that are left in place.
 2. Saved settings are never used until they've passed those same tests, on this boot.
 3. Only settings that were accepted are saved, and a crash never leaves half of them.
 4. Every dead wire is named at every boot, repaired or not, and no working wire is called dead. A
-   spare counts only if a repair calls for it.
+   spare counts only if a repair or a swap calls for it.
 5. Training finishes, whatever the board does.
 6. The trainer learns about the board only by setting registers and running patterns.
 7. Training doesn't leave a board at a slower speed than its wires in use can comfortably run at.
 8. Data never runs on a dead wire, on a dead spare, or on fewer lanes than `--min-lanes` allows,
    whether the settings are new or saved.
+9. A wire that's alive runs on a spare only if `--swap` asked for that on this boot.
+10. With no `--swap`, and no swap in the saved settings, the output is as it was before there were
+    swaps, seed for seed, and settings files from then still open.
 
 ## Other rules
 - A margin is rounded up to whole taps and threshold steps. One that the registers can't reach
@@ -37,19 +44,26 @@ None.
   which of them have spares.
 - A broken wire is described as stuck low or high. A dead strobe hides any faults of its lane's data
   wires, which are reported as untested.
-- A lane's spare is put in only if its strobe works and exactly one of its wires is dead. Two more
-  steady patterns test all such spares at once. Other spares are never tested or named.
+- A lane's spare is put in only if its strobe works, and either exactly one of its wires is dead, or
+  none is and `--swap` names one. Two more steady patterns test all such spares at once. Other
+  spares are never tested or named.
+- A dead wire that's on its spare is reported as repaired and not as swapped, even if `--swap` names
+  it. A dead spare doesn't make a lane bad if the lane's own wires all work.
 - A lane is bad if it has a dead strobe, or a dead wire that isn't repaired. If at least
   `--min-lanes` lanes aren't bad, every bad lane is switched off, and left out of training and the
   diagram. Otherwise none is, and the other wires are trained, but no speed is accepted.
-- After the dead wires, the report gives the dead spares, the repairs and the lanes that are off,
-  each by lane. Only a verdict that accepts a speed with lanes off says how many lanes are in use.
-- Saved settings with a repair or a lane off are checked only if this boot's steady patterns call
-  for the same repairs and the same lanes off. Training doesn't repeat those patterns.
+- After the dead wires, the report gives the dead spares, the repairs, the swap and the lanes that
+  are off, each by lane. Only a verdict that accepts a speed with lanes off says how many lanes are
+  in use.
+- If there's a `--swap`, or the saved settings have a spare in or a lane off, they're checked only if
+  this boot calls for the same wires on spares and the same lanes off. Training doesn't repeat the
+  steady patterns that decide that.
+- Saved settings don't say why a wire is on its spare. So a swap's settings serve for a repair of the
+  same wire, and a repair's for a swap.
 - A wire that passes the steady patterns, but has no passing region at the slowest speed, isn't
   called dead. It's named and left out, and no speed is accepted. So is one that can't share a
-  threshold with most of the others, and the report says which it was. Neither is replaced or
-  switched off.
+  threshold with most of the others, and the report says which it was. Neither is switched off, or
+  replaced without `--swap`.
 - A rejected speed names the wires that failed the first test to rule it out. Others may be short too.
 - If no speed passes, the diagram shows the timing at the slowest speed, without voltage.
 - Saved settings that pass are kept, even if the board could now go faster, and no diagram is drawn.
