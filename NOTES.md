@@ -49,6 +49,7 @@
   spares are never tested or named.
 - A dead wire that's on its spare is reported as repaired and not as swapped, even if `--swap` names
   it. A dead spare doesn't make a lane bad if the lane's own wires all work.
+- If `--swap` is given twice, the last one counts, as with the other options.
 - A lane is bad if it has a dead strobe, or a dead wire that isn't repaired. If at least
   `--min-lanes` lanes aren't bad, every bad lane is switched off, and left out of training and the
   diagram. Otherwise none is, and the other wires are trained, but no speed is accepted.

@@ -8,7 +8,7 @@ import firmware/boot { boot }
 import firmware/diagnosis { Fallbacks }
 import firmware/margin { Margin }
 import firmware/phy { Phy, Registers, tap_ps, threshold_step_mv }
-import firmware/wires { LaneCount }
+import firmware/wires { LaneCount, Wire }
 import ./board { Board }
 import ./report
 import ./saved
@@ -22,6 +22,7 @@ data Options {
   time_margin: MarginPs = 30,  // how much earlier and later every wire has to pass
   voltage_margin: MarginMv = 60,  // how much lower and higher every wire has to pass
   min_lanes: LaneCount?,  // the fewest lanes to run on, if not all that are fitted
+  swap: Int?,  // run data wire DQN on its lane's spare, for this boot
   seed: u64 = 1,  // the seed of the board's noise
 }
 
@@ -30,6 +31,7 @@ Options is cli.Cli {
   time_margin as "--time-margin PS"
   voltage_margin as "--voltage-margin MV"
   min_lanes as "--min-lanes N"
+  swap as "--swap N"
 }
 
 type MarginPs = Int where 0 <= it <= margin.max_taps * tap_ps
@@ -67,6 +69,18 @@ type Failure = bad_input(Text) | not_saved(Text)
 fn read_board(file: cli.File) -> Board {
   source = io.read(file.path()) catch e { fail Failure.bad_input("{e}") }
   board.parse(source) catch e { fail Failure.bad_input("{file}: {e}") }
+}
+
+fn wire_to_swap(number: Int, layout: Board) -> Wire {
+  if not (0 <= number < layout.lane_count() * wires.wires_per_lane) {
+    fail Failure.bad_input("--swap names a wire that isn't on this board")
+  }
+
+  if layout.lanes[wires.lane_of(number)].spare_mm is none {
+    fail Failure.bad_input("--swap names a lane that has no spare")
+  }
+
+  number
 }
 
 // Settings take about 100 bytes, and damage might fill out their block on the disk.
@@ -181,7 +195,8 @@ fn run(options: Options) -> Bool {
     fail Failure.bad_input("--min-lanes can be at most {layout.lane_count()} on this board")
   }
 
-  fallbacks = Fallbacks { has_spare: layout.spares_fitted(), min_lanes }
+  swap = options.swap.map(number => wire_to_swap(number, layout))
+  fallbacks = Fallbacks { has_spare: layout.spares_fitted(), min_lanes, swap }
 
   var simulator = Simulator(layout, options.seed)
   candidate = settings_to_check(options)

@@ -7,9 +7,7 @@ import firmware/margin { Margin, Point, Shortfall }
 import firmware/phy { Registers, Speed }
 import firmware/training { Training }
 import firmware/tuning { Rejection }
-import firmware/wires {
-  Wire, WireSet, first_wire, has, max_lanes, max_wires, whole_lane, whole_lanes,
-}
+import firmware/wires { Wire, WireSet, has, lane_of, max_lanes, max_wires, whole_lane, whole_lanes }
 import ./diagram
 
 // Neighbors are joined, as in "DQ0, DQ4-DQ6".
@@ -57,7 +55,18 @@ fn fault_lines(faults: Faults) -> List<Text> {
   lines
 }
 
-// Names what's dead, and says what was done about it.
+fn spare_lines(heading: Str, on_spares: WireSet) -> List<Text> {
+  var lines = List<Text>()
+  for wire in 0..max_wires {
+    if has(on_spares, wire) {
+      lines.push("{heading}: DQ{wire} runs on spare SP{lane_of(wire)}.")
+    }
+  }
+
+  lines
+}
+
+// Names what's dead, and says which spares are in and which lanes are off.
 fn diagnosis_lines(diagnosis: Diagnosis) -> List<Text> {
   claim names_stuck_wires(result, diagnosis.faults)
 
@@ -66,11 +75,8 @@ fn diagnosis_lines(diagnosis: Diagnosis) -> List<Text> {
     if diagnosis.has_dead_spare(lane) { lines.push("Dead wire: spare SP{lane}.") }
   }
 
-  for lane, route in diagnosis.wiring.lanes {
-    if route is :spare_for(position) {
-      lines.push("Repaired: DQ{first_wire(lane) + position} runs on spare SP{lane}.")
-    }
-  }
+  lines += spare_lines("Repaired", diagnosis.repaired())
+  lines += spare_lines("Swapped", diagnosis.swapped())
 
   for lane, route in diagnosis.wiring.lanes {
     if route == :off {

@@ -1,4 +1,4 @@
-// Boots boards that have dead wires, through the real main.
+// Boots boards that have dead or weak wires, through the real main.
 import json
 import server/scenarios { CommandResult, read_file_bytes, run_command, write_file }
 import ./board { Board, LaneLayout }
@@ -342,5 +342,147 @@ test "the fewest lanes has to be from one to the number fitted" with scenarios {
     expect run.exit_code == 2 and run.stdout == "" and run.stderr.contains("min-lanes")
     expect read_file_bytes("s") == "damaged".bytes
     expect boot(healthy(), "--min-lanes 2").exit_code == 0
+  })
+}
+
+// DQ3 is 30 mm too long, and only its lane has a spare.
+fn weak_wire() -> Board {
+  var board = healthy()
+  board.lanes[0].wires_mm[3] = 86.0
+  board.lanes[1].spare_mm = none
+  board
+}
+
+fn boot_unsaved(board: Board, options: Str = "") -> CommandResult {
+  write_file("board.json", json.encode(board))
+  run_command("board.json {options}")
+}
+
+test "a swap shares its two tests with a repair, and is reported after it" with scenarios {
+  var board = weak_wire()
+  board.lanes.push(quiet_lane(63.0, [66.0, 58.0, 61.0, 70.0, 64.0, 59.0, 67.0, 62.5], 65.0))
+  board = Board { ..board, stuck_high: [18], dead_strobes: [1] }
+  on_machine(() => {
+    expect boot_unsaved(board, "--swap 3 --min-lanes 2") == CommandResult {
+      stdout: """
+        Dead wire: DQ18 is stuck high.
+        Dead wire: strobe DQS1, so DQ8-DQ15 can't be tested.
+        Repaired: DQ18 runs on spare SP2.
+        Swapped: DQ3 runs on spare SP0.
+        Switched off lane 1: DQ8-DQ15.
+
+        Margins at 6400 MT/s, with the threshold at 385 mV:
+        wire taps      early and late ps, 5 a column       low and high mV, 45 a column
+        DQS0   90
+         DQ0   20  35  .....-======|======-.....  35  255  .......---==|==------.... 375
+         DQ1   11  30  ......======|======-.....  35  195  ........--==|==----...... 285
+         DQ2   15  35  .....-======|======-.....  35  240  .......---==|==-----..... 345
+         DQ3   19  35  .....-======|======--....  40  240  .......---==|==------.... 360
+         DQ4   23  35  .....-======|======--....  40  270  ......----==|==------.... 390
+         DQ5   13  35  .....-======|======-.....  35  225  .......---==|==-----..... 315
+         DQ6    8  30  ......======|======-.....  35  195  ........--==|==----...... 270
+         DQ7   17  35  .....-======|======-.....  35  255  .......---==|==------.... 360
+        DQS2   92
+         DQ16  12  30  ......======|======......  30  150  .........-==|==--........ 180
+         DQ17  24  30  ......======|======-.....  35  165  .........-==|==---....... 240
+         DQ18  14  30  ......======|======......  30  150  .........-==|==--........ 195
+         DQ19   7  30  ......======|======......  30  135  .........-==|==-......... 150
+         DQ20  15  30  ......======|======......  30  165  .........-==|==--........ 210
+         DQ21  22  30  ......======|======-.....  35  180  ........--==|==---....... 255
+         DQ22  11  30  ......======|======......  30  150  .........-==|==--........ 180
+         DQ23  17  30  ......======|======......  30  165  .........-==|==---....... 225
+        Key: | chosen  = required  - spare  . fails  x required, but fails  + or more
+
+        Accepted 6400 MT/s on 2 of 3 lanes after 88 pattern tests.
+
+        """,
+    }
+  })
+}
+
+test "a swap is made even if it slows the board" with scenarios {
+  var board = healthy()
+  board.lanes.reverse()
+  board.lanes[0].spare_mm = none
+  board.lanes[1].spare_mm = 90.0
+  on_machine(() => {
+    expect boot_unsaved(board, "--swap 15") == CommandResult {
+      stdout: """
+        Swapped: DQ15 runs on spare SP1.
+        Rejected 6400 MT/s: no threshold was found at which every wire passes.
+        Rejected 5600 MT/s: no threshold was found at which every wire passes.
+        Rejected 4800 MT/s: no threshold was found at which every wire passes.
+        Rejected 4000 MT/s: too little timing margin on DQ12, DQ15.
+
+        Margins at 3200 MT/s, with the threshold at 445 mV:
+        wire taps      early and late ps, 20 a column      low and high mV, 45 a column
+        DQS0  107
+         DQ0   20 130  ......----==|==----...... 135  330  .....-----==|==---------. 495
+         DQ1   12 130  ......----==|==----...... 130  330  .....-----==|==--------.. 480
+         DQ2   23 130  ......----==|==----...... 135  330  .....-----==|==---------. 510
+         DQ3   15 130  ......----==|==----...... 135  345  .....-----==|==---------. 495
+         DQ4    8 130  ......----==|==----...... 130  330  .....-----==|==--------.. 480
+         DQ5   17 130  ......----==|==----...... 130  330  .....-----==|==---------. 495
+         DQ6   12 130  ......----==|==----...... 130  345  .....-----==|==--------.. 480
+         DQ7   22 130  ......----==|==----...... 135  345  .....-----==|==---------. 510
+        DQS1  129
+         DQ8   31 190  ...-------==|==-.........  70  330  .....-----==|==--------.. 480
+         DQ9   31 140  .....-----==|==---....... 115  330  .....-----==|==--------.. 450
+         DQ10  31 165  ....------==|==--........  95  330  .....-----==|==--------.. 465
+         DQ11  27 125  ......----==|==----...... 130  330  .....-----==|==-------... 435
+         DQ12  31 205  ..--------==|==..........  55  330  .....-----==|==--------.. 480
+         DQ13  31 155  .....-----==|==---....... 100  330  .....-----==|==--------.. 465
+         DQ14  31 130  ......----==|==----...... 130  330  .....-----==|==--------.. 450
+         DQ15   0  55  ..........==|==-------... 190  285  ......----==|==----...... 300
+        Key: | chosen  = required  - spare  . fails  x required, but fails  + or more
+
+        Accepted 3200 MT/s after 234 pattern tests.
+
+        """,
+    }
+  })
+}
+
+test "a swap needs a wire that's on the board, in a lane with a spare" with scenarios {
+  no_spare = "memtrain: --swap names a lane that has no spare\n"
+  no_wire = "memtrain: --swap names a wire that isn't on this board\n"
+  (wire, stderr) = each((8, no_spare), (15, no_spare), (16, no_wire), (64, no_wire), (-1, no_wire))
+  on_machine(() => {
+    write_file("s", "damaged")
+    expect boot(weak_wire(), "--swap {wire}") == CommandResult { exit_code: 2, stderr }
+    expect read_file_bytes("s") == "damaged".bytes
+  })
+}
+
+test "a swap takes one wire, by number" with scenarios {
+  on_machine(() => {
+    run = boot(healthy(), "--swap {each("", "DQ3", "1.5", "3,11")}")
+    expect run.exit_code == 2 and run.stdout == "" and run.stderr.contains("--swap")
+
+    // As with any option that's repeated, the last one counts.
+    expect boot_unsaved(healthy(), "--swap 3 --swap 11") == boot_unsaved(healthy(), "--swap 11")
+  })
+}
+
+test "a swap onto a dead spare names it, and leaves the wire where it is" with scenarios {
+  on_machine(() => {
+    run = boot_unsaved(Board { ..weak_wire(), dead_spares: [0] }, "--swap 3 --min-lanes 1")
+    as_built = boot_unsaved(weak_wire()).stdout.replace("after 144", "after 146")
+    expect run == CommandResult { stdout: "Dead wire: spare SP0.\n{as_built}" }
+  })
+}
+
+test "a swap changes nothing in a lane with a dead wire or strobe" with scenarios {
+  board = each(
+    Board { ..weak_wire(), stuck_low: [3] },
+    Board { ..weak_wire(), stuck_low: [5] },
+    Board { ..weak_wire(), stuck_low: [5], dead_spares: [0] },
+    Board { ..weak_wire(), stuck_low: [3, 5] },
+    Board { ..weak_wire(), stuck_low: [4, 5] },
+    Board { ..weak_wire(), dead_strobes: [0] },
+  )
+  lanes = "--min-lanes {each(1, 2)}"
+  on_machine(() => {
+    expect boot_unsaved(board, "--swap 3 {lanes}") == boot_unsaved(board, lanes)
   })
 }

@@ -4,27 +4,33 @@ pub module
 import ./continuity { Faults, find_faults }
 import ./phy { Phy }
 import ./wires {
-  Lane, LaneCount, Wire, WireSet, first_wire, has, max_lanes, only, whole_lane, whole_lanes,
-  wires_per_lane,
+  Lane, LaneCount, Wire, WireSet, first_wire, has, lane_of, max_lanes, only, whole_lane,
+  whole_lanes, wires_per_lane,
 }
 import ./wiring { Route, Wiring }
 
-// What the firmware can fall back on if a wire is dead. By default there's nothing.
+// What the firmware can fall back on if a wire is dead or weak. By default there's nothing.
 pub data Fallbacks {
   has_spare: [Bool; max_lanes] = [false; max_lanes],
   min_lanes: LaneCount = max_lanes,
+  swap: Wire? = none,  // The user wants this wire on its spare, even if it's alive.
 }
 
 pub data Diagnosis {
   // These are of the board's own wires, so a repair doesn't hide one.
   faults: Faults,
 
-  // The dead wires whose spares were tried, and are dead too.
+  // The wires whose spares were tried, and are dead.
   with_dead_spare: WireSet,
   wiring: Wiring,
 }
 
 pub fn Diagnosis.unrepaired(self) -> WireSet { @faults.unusable() & ~@wiring.on_spares() }
+
+pub fn Diagnosis.repaired(self) -> WireSet { @wiring.on_spares() & @faults.unusable() }
+
+// The wires that run on spares though they're alive.
+pub fn Diagnosis.swapped(self) -> WireSet { @wiring.on_spares() & ~@faults.unusable() }
 
 pub fn Diagnosis.has_dead_spare(self, lane: Lane) -> Bool {
   @with_dead_spare & whole_lane(lane) != 0
@@ -48,7 +54,7 @@ spec fn is_lone_fault(faults: Faults, wire: Wire) -> Bool {
   not faults.has_dead_strobe(wire / 8) and faults.unusable() & whole_lane(wire / 8) == only(wire)
 }
 
-// A spare is only worth putting in if it would make its lane whole.
+// A repair is only worth making if it would make its lane whole.
 fn repair_for(faults: Faults, lane: Lane) -> Route {
   claim result != :off
   claim every position in 0..8 {
@@ -64,16 +70,24 @@ fn repair_for(faults: Faults, lane: Lane) -> Route {
   :as_built
 }
 
-// Puts in every spare that would make its lane whole.
-fn repairs_to_try(faults: Faults, has_spare: [Bool; max_lanes]) -> Wiring {
+// Puts in every spare that would make its lane whole, and the one that a swap asks for.
+fn spares_to_try(faults: Faults, fallbacks: Fallbacks) -> Wiring {
   claim every lane in 0..8 { result.lanes[lane] != :off }
   claim every wire in 0..64 {
-    result.is_on_spare(wire) == (has_spare[wire / 8] and is_lone_fault(faults, wire))
+    result.is_on_spare(wire) == (fallbacks.has_spare[wire / 8] and is_lone_fault(faults, wire))
   }
 
   var wiring = Wiring {}
   for lane in 0..max_lanes {
-    if has_spare[lane] { wiring.lanes[lane] = repair_for(faults, lane) }
+    if fallbacks.has_spare[lane] { wiring.lanes[lane] = repair_for(faults, lane) }
+  }
+
+  // A lane with anything dead either needs its spare for a repair, or can't carry data anyway.
+  if fallbacks.swap is some(wire) {
+    lane = lane_of(wire)
+    if fallbacks.has_spare[lane] and faults.unusable() & whole_lane(lane) == 0 {
+      wiring.lanes[lane] = :spare_for(wire % wires_per_lane)
+    }
   }
 
   wiring
@@ -147,7 +161,7 @@ pub fn diagnose(bus: WireSet, fallbacks: Fallbacks) -> Diagnosis uses Phy {
   claim Phy.run.calls.size <= 4
 
   faults = find_faults(bus, Wiring {})
-  tried = repairs_to_try(faults, fallbacks.has_spare)
+  tried = spares_to_try(faults, fallbacks)
   on_spares = tried.on_spares()
   with_dead_spare = if on_spares == 0 { 0 } else { find_faults(on_spares, tried).unusable() }
   repaired = Diagnosis { faults, with_dead_spare, wiring: without_spares(tried, with_dead_spare) }
