@@ -486,3 +486,121 @@ test "a swap changes nothing in a lane with a dead wire or strobe" with scenario
     expect boot_unsaved(board, "--swap 3 {lanes}") == boot_unsaved(board, lanes)
   })
 }
+
+const swapped: Str = "Swapped: DQ3 runs on spare SP0.\n"
+const checked: Str = "\nAccepted the saved settings for 6400 MT/s after 9 pattern tests.\n"
+
+test "a swap is saved, and lasts only as long as it's asked for" with scenarios {
+  as_built = """
+    Rejected 6400 MT/s: no threshold was found at which every wire passes.
+    Rejected 5600 MT/s: no threshold was found at which every wire passes.
+    Rejected 4800 MT/s: no threshold was found at which every wire passes.
+
+    Margins at 4000 MT/s, with the threshold at 430 mV:
+    wire taps      early and late ps, 15 a column      low and high mV, 45 a column
+    DQS0  120
+     DQ0   31 140  ...-------==|==-.........  50  315  .....-----==|==--------.. 450
+     DQ1   31  95  ......----==|==----......  95  315  .....-----==|==-------... 435
+     DQ2   31 115  .....-----==|==--........  70  315  .....-----==|==--------.. 450
+     DQ3    0  35  ..........==|==-------... 140  165  .........-==|==-......... 165
+     DQ4   31 155  ..--------==|==..........  35  315  .....-----==|==--------.. 450
+     DQ5   31 105  .....-----==|==---.......  80  315  .....-----==|==-------... 435
+     DQ6   29  90  ......----==|==----......  95  315  .....-----==|==-------... 420
+     DQ7   31 130  ....------==|==--........  60  315  .....-----==|==--------.. 450
+    DQS1  101
+     DQ8   20  95  ......----==|==----......  95  315  .....-----==|==--------.. 480
+     DQ9   12  95  ......----==|==----......  95  315  .....-----==|==--------.. 465
+     DQ10  23  95  ......----==|==----...... 100  315  .....-----==|==---------. 495
+     DQ11  15  95  ......----==|==----...... 100  315  .....-----==|==--------.. 465
+     DQ12   8  95  ......----==|==----......  95  315  .....-----==|==--------.. 450
+     DQ13  18  95  ......----==|==----...... 100  315  .....-----==|==--------.. 480
+     DQ14  13  95  ......----==|==----......  95  315  .....-----==|==--------.. 465
+     DQ15  22  95  ......----==|==----...... 100  315  .....-----==|==---------. 495
+    Key: | chosen  = required  - spare  . fails  x required, but fails  + or more
+
+    Accepted 4000 MT/s after 144 pattern tests.
+    Saved the settings.
+
+    """
+  on_machine(() => {
+    expect boot(weak_wire()) == CommandResult { stdout: as_built }
+    expect boot(weak_wire(), "--swap 3") == CommandResult {
+      stdout: """
+        Rejected the saved settings: the repairs or the lanes in use have changed.
+        Swapped: DQ3 runs on spare SP0.
+
+        Margins at 6400 MT/s, with the threshold at 415 mV:
+        wire taps      early and late ps, 5 a column       low and high mV, 45 a column
+        DQS0   90
+         DQ0   20  40  ....--======|======--....  40  285  ......----==|==-----..... 345
+         DQ1   11  35  .....-======|======--....  40  225  .......---==|==---....... 255
+         DQ2   15  40  ....--======|======--....  40  270  ......----==|==-----..... 315
+         DQ3   18  40  ....--======|======--....  40  270  ......----==|==-----..... 330
+         DQ4   23  40  ....--======|======---...  45  300  ......----==|==------.... 360
+         DQ5   13  40  ....--======|======--....  40  255  .......---==|==----...... 285
+         DQ6    8  35  .....-======|======--....  40  225  .......---==|==---....... 240
+         DQ7   17  40  ....--======|======--....  40  285  ......----==|==-----..... 330
+        DQS1   92
+         DQ8   21  40  ....--======|======---...  45  300  ......----==|==-------... 405
+         DQ9   13  40  ....--======|======---...  45  285  ......----==|==-----..... 345
+         DQ10  23  45  ...---======|======---...  45  300  ......----==|==-------... 420
+         DQ11  15  40  ....--======|======--....  40  300  ......----==|==------.... 390
+         DQ12   8  40  ....--======|======--....  40  270  ......----==|==-----..... 315
+         DQ13  18  40  ....--======|======---...  45  300  ......----==|==------.... 390
+         DQ14  13  40  ....--======|======--....  40  300  ......----==|==------.... 375
+         DQ15  22  40  ....--======|======---...  45  300  ......----==|==-------... 420
+        Key: | chosen  = required  - spare  . fails  x required, but fails  + or more
+
+        Accepted 6400 MT/s after 79 pattern tests.
+        Saved the settings.
+
+        """,
+    }
+
+    expect boot(weak_wire(), "--swap 3") == CommandResult { stdout: swapped + checked }
+    expect boot(weak_wire()) == CommandResult { stdout: changed + as_built }
+  })
+}
+
+// Each takes just the tests of a first boot, so the steady patterns aren't run twice.
+test "a swap that's changed, or can no longer be made, is trained afresh" with scenarios {
+  (board, swap) = each(
+    (healthy(), "--swap 4"),
+    (healthy(), "--swap 11"),
+    (dead_wire(), "--swap 3"),
+    (Board { ..healthy(), dead_spares: [0] }, "--swap 3"),
+  )
+  on_machine(() => {
+    first = boot(board, "{swap} --retrain")
+    expect boot(healthy(), "--swap 3 --retrain").exit_code == 0
+    expect boot(board, swap) == CommandResult { stdout: changed + first.stdout }
+  })
+}
+
+test "a saved swap still has to pass its check" with scenarios {
+  var board = weak_wire()
+  board.lanes[0].spare_mm = 56.0
+  on_machine(() => {
+    expect boot(weak_wire(), "--swap 3").exit_code == 0
+    expect boot(board, "--swap 3").stdout
+      .starts_with("Rejected the saved settings: DQ3 failed at the early margin.\n{swapped}\n")
+  })
+}
+
+test "a swapped wire that dies is named, and stays on its spare once it's mended only if asked"
+    with scenarios {
+  on_machine(() => {
+    expect boot(healthy(), "--swap 5").exit_code == 0
+    expect boot(dead_wire(), each("", "--swap 5")) == CommandResult { stdout: repaired + checked }
+    expect boot(healthy(), "--swap 5").stdout == "Swapped: DQ5 runs on spare SP0.\n{checked}"
+    expect boot(healthy()).stdout == changed + boot(healthy(), "--retrain").stdout
+  })
+}
+
+test "a swap onto a dead spare keeps the saved settings, and names the spare again" with scenarios {
+  board = Board { ..healthy(), dead_spares: [0] }
+  on_machine(() => {
+    expect boot(board, each("", "--swap 3")).exit_code == 0
+    expect boot(board, "--swap 3") == CommandResult { stdout: "Dead wire: spare SP0.\n{checked}" }
+  })
+}

@@ -160,8 +160,9 @@ pub fn boot(saved: Registers?, bus: WireSet, fallbacks: Fallbacks, margin: Margi
   settings = saved else return :trained(train(bus, diagnose(bus, fallbacks), margin), none)
 
   // The check can't see a wire that's been replaced or switched off. Only the steady patterns can
-  // name it, or tell that it's been mended.
-  known = if settings.wiring == Wiring {} { none } else { some(diagnose(bus, fallbacks)) }
+  // name it, tell that it's been mended, or tell whether a swap can be made.
+  is_as_built = settings.wiring == Wiring {} and fallbacks.swap is none
+  known = if is_as_built { none } else { some(diagnose(bus, fallbacks)) }
   check_saved(settings, known, bus, margin) catch stale {
     refusal = if stale is :short(:failed(point, failed)) {
       some(Refusal { settings, point, wires: failed })
