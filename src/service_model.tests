@@ -1,5 +1,6 @@
 // Boots drawn boards one after another, with one settings file, and compares each boot with what
-// the rules for spares and lanes call for. The model looks only at the board's description.
+// the rules for spares, swaps and lanes call for. The model looks only at the board's description
+// and the options.
 import json
 import random
 import firmware/margin { Margin }
@@ -14,11 +15,12 @@ import ./saved
 data Plan {
   dead_spares: List<Int> = [],  // lanes
   repaired: List<Int> = [],     // wires
+  swapped: List<Int> = [],      // wires
   bad: List<Int> = [],          // lanes
   off: List<Int> = [],          // lanes
 }
 
-fn plan_for(board: Board, min_lanes: Int) -> Plan {
+fn plan_for(board: Board, min_lanes: Int, swap: Int?) -> Plan {
   var plan = Plan {}
   for lane, layout in board.lanes {
     dead = (board.stuck_low + board.stuck_high).filter(wire => wire / 8 == lane)
@@ -33,6 +35,12 @@ fn plan_for(board: Board, min_lanes: Int) -> Plan {
       }
     } else if dead.size > 0 {
       plan.bad.push(lane)
+    } else if swap is some(wire) and wire / 8 == lane {
+      if board.dead_spares.has(lane) {
+        plan.dead_spares.push(lane)
+      } else {
+        plan.swapped.push(wire)
+      }
     }
   }
 
@@ -44,20 +52,23 @@ fn Plan.lines(self, board: Board) -> List<Text> {
   dead_lines(board)
     + @dead_spares.map(lane => "Dead wire: spare SP{lane}.")
     + @repaired.map(wire => "Repaired: DQ{wire} runs on spare SP{wire / 8}.")
+    + @swapped.map(wire => "Swapped: DQ{wire} runs on spare SP{wire / 8}.")
     + @off.map(lane => "Switched off lane {lane}: DQ{8 * lane}-DQ{8 * lane + 7}.")
 }
 
-fn Plan.is_plain(self) -> Bool { @repaired.is_empty() and @off.is_empty() }
+fn Plan.on_spares(self) -> List<Int> { (@repaired + @swapped).sorted() }
+
+fn Plan.is_plain(self) -> Bool { @on_spares().is_empty() and @off.is_empty() }
 
 fn Plan.steady_patterns(self) -> Int {
-  if @repaired.is_empty() and @dead_spares.is_empty() { 2 } else { 4 }
+  if @on_spares().is_empty() and @dead_spares.is_empty() { 2 } else { 4 }
 }
 
-// Returns a board that was built with the spares in place of the wires that they repair.
+// Returns a board that was built with the spares in place of the wires that they replace.
 fn Plan.rebuilt(self, take board: Board) -> Board {
-  for wire in @repaired {
+  for wire in @on_spares() {
     edit lane = board.lanes[wire / 8]
-    lane.wires_mm[wire % 8] = lane.spare_mm else panic("a repair needs a spare")
+    lane.wires_mm[wire % 8] = lane.spare_mm else panic("the plan needs a spare")
   }
 
   board.stuck_low.retain(wire => not @repaired.has(wire))
@@ -85,6 +96,17 @@ fn with_spares_and_faults(edit rng: random.Rng, healthy: Board) -> Board {
   board
 }
 
+// Half the time, picks a wire that --swap would accept, if there is one.
+fn draw_swap(edit rng: random.Rng, board: Board) -> Int? {
+  if rng.below(2) == 0 { return none }
+  wires = List.filled_by(8 * board.lanes.size, wire => wire)
+  rng.choice(wires.filter(wire => board.lanes[wire / 8].spare_mm is not none))
+}
+
+fn swap_option(swap: Int?) -> Text {
+  if swap is some(wire) { "--swap {wire}" } else { "" }
+}
+
 fn boot(board: Board, options: Str) -> CommandResult {
   write_file("board.json", json.encode(board))
   run_command("board.json {options}")
@@ -92,7 +114,9 @@ fn boot(board: Board, options: Str) -> CommandResult {
 
 fn expect_report(run: CommandResult, board: Board, plan: Plan) {
   lines = run.stdout.lines()
-  named = lines.filter(line => ["Dead", "Repaired", "Switched"].any(word => line.starts_with(word)))
+  named = lines.filter(
+    line => ["Dead", "Repaired", "Swapped", "Switched"].any(word => line.starts_with(word))
+  )
   expect named.join("\n") == plan.lines(board).join("\n")
   expect run.stderr == "" and run.exit_code == if plan.off == plan.bad { 0 } else { 1 }
 
@@ -123,8 +147,9 @@ fn expect_sound_settings(board: Board, plan: Plan, min_lanes: Int) {
     expect not board.dead_strobes.has(lane)
     for wire in 8 * lane..8 * lane + 8 {
       if settings.wiring.lanes[lane] == :spare_for(wire % 8) {
-        expect plan.repaired.has(wire) and not board.dead_spares.has(lane)
+        expect plan.on_spares().has(wire) and not board.dead_spares.has(lane)
       } else {
+        expect not plan.swapped.has(wire)
         expect not board.stuck_low.has(wire) and not board.stuck_high.has(wire)
       }
 
@@ -135,7 +160,7 @@ fn expect_sound_settings(board: Board, plan: Plan, min_lanes: Int) {
   expect lanes_used >= min_lanes and lanes_used == board.lanes.size - plan.off.size
 }
 
-test "boot after boot, as wires die and are mended, the rules are followed" (
+test "boot after boot, as wires die, are mended and are swapped, the rules are followed" (
   seed: u64,
   lanes: LaneCount,
   is_noisy: Bool,
@@ -145,22 +170,25 @@ test "boot after boot, as wires die and are mended, the rules are followed" (
   if not is_noisy { board = without_noise(board) }
   healthy = copy board
   scenarios.run(main.main, autostart: false, () => {
-    var on_file: Plan? = none
+    var on_file: Plan? = none, swap: Int? = none
     for n in 0..5 {
       if rng.below(2) == 0 { board = with_spares_and_faults(edit rng, healthy) }
+      is_spare_gone = swap is some(wire) and board.lanes[wire / 8].spare_mm is none
+      if is_spare_gone or rng.below(2) == 0 { swap = draw_swap(edit rng, board) }
       min_lanes = rng.between(1, lanes)
-      plan = plan_for(board, min_lanes)
-      run = boot(board, "--settings s --min-lanes {min_lanes} --seed {n}")
+      plan = plan_for(board, min_lanes, swap)
+      run = boot(board, "--settings s --min-lanes {min_lanes} --seed {n} {swap_option(swap)}")
       expect_report(run, board, plan)
 
       if on_file is some(earlier) {
-        is_alike = earlier.repaired == plan.repaired and earlier.off == plan.off
-        expect run.stdout.contains("have changed") == (not is_alike and not earlier.is_plain())
+        is_alike = earlier.on_spares() == plan.on_spares() and earlier.off == plan.off
+        looks_first = swap is not none or not earlier.is_plain()
+        expect run.stdout.contains("have changed") == (not is_alike and looks_first)
         is_restored = run.stdout.contains("Accepted the saved settings")
         can_restore = is_alike and plan.off == plan.bad
         expect if is_noisy { can_restore or not is_restored } else { is_restored == can_restore }
         if is_restored {
-          tests = if plan.is_plain() { 5 } else { 5 + plan.steady_patterns() }
+          tests = if looks_first { 5 + plan.steady_patterns() } else { 5 }
           expect run.stdout.ends_with(" after {tests} pattern tests.\n")
         }
       }
@@ -174,15 +202,15 @@ test "boot after boot, as wires die and are mended, the rules are followed" (
 }
 
 // Returns what training found, and how many tests it took after the steady patterns.
-fn training_of(board: Board, min_lanes: Int, options: Str) -> (Text, Int) {
-  stdout = boot(board, "--min-lanes {min_lanes} {options}").stdout
+fn training_of(board: Board, min_lanes: Int, swap: Int?, options: Str) -> (Text, Int) {
+  stdout = boot(board, "--min-lanes {min_lanes} {options} {swap_option(swap)}").stdout
   (found, some(cost)) = stdout.cut_text(" after ") else panic("there's always a verdict")
   lines = found.lines().filter(line => {
-    not line.is_empty() and not line.starts_with("Dead") and not line.starts_with("Repaired")
+    not line.is_empty() and not ["Dead", "Repaired", "Swapped"].any(word => line.starts_with(word))
   })
 
   tests = cost.cut(' ').0.to_int() else panic("the verdict counts the tests")
-  (lines.join("\n"), tests - plan_for(board, min_lanes).steady_patterns())
+  (lines.join("\n"), tests - plan_for(board, min_lanes, swap).steady_patterns())
 }
 
 test "training goes as if each spare were its wire, whatever the lanes that are off are like" (
@@ -197,7 +225,8 @@ test "training goes as if each spare were its wire, whatever the lanes that are 
   }
 
   min_lanes = rng.between(1, lanes)
-  plan = plan_for(board, min_lanes)
+  swap = draw_swap(edit rng, board)
+  plan = plan_for(board, min_lanes, swap)
   var rebuilt = plan.rebuilt(board)
   for lane in plan.off {
     rebuilt.lanes[lane].wires_mm = [400.0; 8]
@@ -206,6 +235,7 @@ test "training goes as if each spare were its wire, whatever the lanes that are 
 
   options = "--time-margin {rng.between(10, 100)} --voltage-margin {rng.between(30, 300)}"
   scenarios.run(main.main, autostart: false, () => {
-    expect training_of(board, min_lanes, options) == training_of(rebuilt, min_lanes, options)
+    expect training_of(board, min_lanes, swap, options)
+      == training_of(rebuilt, min_lanes, none, options)
   })
 }
