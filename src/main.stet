@@ -71,7 +71,13 @@ fn read_board(file: cli.File) -> Board {
   board.parse(source) catch e { fail Failure.bad_input("{file}: {e}") }
 }
 
+spec fn can_swap(number: Int, layout: Board) -> Bool {
+  0 <= number < 8 * layout.lanes.size and layout.lanes[number / 8].spare_mm is not none
+}
+
 fn wire_to_swap(number: Int, layout: Board) -> Wire {
+  claim if can_swap(number, layout) { succeeds and result == number } else { fails :bad_input(_) }
+
   if not (0 <= number < layout.lane_count() * wires.wires_per_lane) {
     fail Failure.bad_input("--swap names a wire that isn't on this board")
   }
@@ -150,14 +156,28 @@ fn run(options: Options) -> Bool {
     }
   }
 
+  // It's asked for just the user's swap, and only for one that the board has a spare for.
+  claim before boot(_, _, allowed, _) {
+    if options.swap is some(asked) {
+      allowed.swap is some(wire)
+        and wire == asked
+        and allowed.has_spare[wire / 8]
+        and any read_board returned layout { can_swap(asked, layout) }
+    } else {
+      allowed.swap is none
+    }
+  }
+
   claim before boot(candidate, _, _, _) { settings_to_check returned candidate }
 
-  // A boot is called off only for a file that can't be used, or for too many lanes.
+  // A boot is called off only for a file that can't be used, too many lanes or an impossible swap.
   claim if fails :bad_input(_) {
     read_board failed _
       or read_settings_file failed _
       or options.min_lanes is some(asked)
         and any read_board returned layout { asked > layout.lanes.size }
+      or options.swap is some(number)
+        and any read_board returned layout { not can_swap(number, layout) }
   }
 
   // The answer is whether the boot ended with settings.

@@ -7,7 +7,7 @@ import ./phy { Phy, Registers }
 import ./refusal { Refusal }
 import ./training { Training, train }
 import ./tuning { was_confirmed }
-import ./wires { WireSet, whole_lanes }
+import ./wires { WireSet, has, whole_lane, whole_lanes }
 import ./wiring { Wiring }
 
 // Why saved settings were refused.
@@ -98,8 +98,8 @@ pub fn boot(saved: Registers?, bus: WireSet, fallbacks: Fallbacks, margin: Margi
     }
   }
 
-  // Data never runs on a wire or a spare that's been found dead. Only saved settings with no repair
-  // and no lane off go without the steady patterns.
+  // Data never runs on a wire or a spare that's been found dead. Only saved settings with no spare
+  // in and no lane off go without the steady patterns.
   claim if result.settings() is some(settings) {
     if result.diagnosis() is some(found) {
       found.wiring == settings.wiring and found.is_sound(bus)
@@ -113,9 +113,30 @@ pub fn boot(saved: Registers?, bus: WireSet, fallbacks: Fallbacks, margin: Margi
     whole_lanes(settings.wiring.in_use(bus)) >= fallbacks.min_lanes
   }
 
+  // Only a wire that was found dead on this boot, or that this boot was asked to swap, is on a
+  // spare.
+  claim if result.settings() is some(settings) {
+    every wire in 0..64 {
+      if settings.wiring.is_on_spare(wire) and fallbacks.swap != wire {
+        result.diagnosis() is some(found) and has(found.faults.unusable(), wire)
+      }
+    }
+  }
+
+  // A swap is made unless something in its lane was found dead, whatever settings were saved.
+  claim if result.settings() is some(settings)
+      and fallbacks.swap is some(wire)
+      and fallbacks.has_spare[wire / 8] {
+    result.diagnosis() is some(found)
+      and (settings.wiring.is_on_spare(wire)
+        or found.faults.unusable() & whole_lane(wire / 8) != 0
+        or has(found.with_dead_spare, wire))
+  }
+
   // Saved settings get one try, and new ones have passed three times running.
   claim if result is :restored(settings, known) {
-    saved == settings and (known is none) == (settings.wiring == Wiring {})
+    saved == settings
+      and (known is none) == (settings.wiring == Wiring {} and fallbacks.swap is none)
   }
 
   claim if result is :restored(_, none) { Phy.run.calls.size == 5 and never_failed(bus) }

@@ -54,6 +54,13 @@ spec fn is_lone_fault(faults: Faults, wire: Wire) -> Bool {
   not faults.has_dead_strobe(wire / 8) and faults.unusable() & whole_lane(wire / 8) == only(wire)
 }
 
+// Whether this wire's lane has a spare, and nothing is dead there but this wire, which is either
+// dead or to be swapped.
+spec fn calls_for_spare(faults: Faults, fallbacks: Fallbacks, wire: Wire) -> Bool {
+  is_swap = fallbacks.swap == wire and faults.unusable() & whole_lane(wire / 8) == 0
+  fallbacks.has_spare[wire / 8] and (is_lone_fault(faults, wire) or is_swap)
+}
+
 // A repair is only worth making if it would make its lane whole.
 fn repair_for(faults: Faults, lane: Lane) -> Route {
   claim result != :off
@@ -74,7 +81,7 @@ fn repair_for(faults: Faults, lane: Lane) -> Route {
 fn spares_to_try(faults: Faults, fallbacks: Fallbacks) -> Wiring {
   claim every lane in 0..8 { result.lanes[lane] != :off }
   claim every wire in 0..64 {
-    result.is_on_spare(wire) == (fallbacks.has_spare[wire / 8] and is_lone_fault(faults, wire))
+    result.is_on_spare(wire) == calls_for_spare(faults, fallbacks, wire)
   }
 
   var wiring = Wiring {}
@@ -130,16 +137,14 @@ pub fn diagnose(bus: WireSet, fallbacks: Fallbacks) -> Diagnosis uses Phy {
     searched == bus and tested == Wiring {} and found == result.faults
   }
 
-  // A spare is left in exactly when it makes its lane whole, and it has passed in that very place.
+  // A spare is left in exactly when it's called for, and it has passed in that very place.
   claim every wire in 0..64 {
     result.wiring.is_on_spare(wire)
-      == (fallbacks.has_spare[wire / 8]
-        and is_lone_fault(result.faults, wire)
-        and not has(result.with_dead_spare, wire))
+      == (calls_for_spare(result.faults, fallbacks, wire) and not has(result.with_dead_spare, wire))
   }
 
   claim every wire in 0..64 {
-    if fallbacks.has_spare[wire / 8] and is_lone_fault(result.faults, wire) {
+    if calls_for_spare(result.faults, fallbacks, wire) {
       any find_faults(searched, tested) returned found {
         has(searched, wire)
           and tested.is_on_spare(wire)
@@ -169,11 +174,11 @@ pub fn diagnose(bus: WireSet, fallbacks: Fallbacks) -> Diagnosis uses Phy {
   dead = repaired.unrepaired()
   if whole_lanes(bus & ~dead) < fallbacks.min_lanes { return repaired }
 
-  // A lane that's been repaired is never bad, so switching lanes off undoes no repair.
+  // A lane whose spare is in is never bad, so switching lanes off undoes no repair or swap.
   prove every wire in 0..64 {
     if repaired.wiring.is_on_spare(wire) { dead & whole_lane(wire / 8) == 0 }
   } by {
-    prove is_lone_fault(faults, wire) and has(repaired.wiring.on_spares(), wire)
+    prove calls_for_spare(faults, fallbacks, wire) and has(repaired.wiring.on_spares(), wire)
   }
 
   wiring = without_lanes(repaired.wiring, dead)
