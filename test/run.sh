@@ -49,8 +49,19 @@ expect_exit 0 "$PROGRAM" worn.json --time-margin 0 --voltage-margin 0 --min-lane
 [ "$(grep -c '^Repaired' out)" = 7 ]
 expect_text out 'on 7 of 8 lanes'
 
+# And with the eighth lane mended, and its last wire swapped.
+sed 's/, 62, 63\]/]/' worn.json > swapped.json
+expect_exit 0 "$PROGRAM" swapped.json --time-margin 0 --voltage-margin 0 --swap 63
+[ "$(grep -c '^Repaired' out)" = 7 ]
+expect_text out 'Swapped: DQ63 runs on spare SP7.'
+
+expect_exit 0 "$PROGRAM" "$boards/weak.json" --swap 3 --settings swapped
+expect_exit 0 "$PROGRAM" "$boards/weak.json" --swap 3 --settings swapped
+expect_text out 'Accepted the saved settings for 6400 MT/s after 9 pattern tests.'
+
 expect_exit 2 "$PROGRAM" missing
 expect_text err 'no such file or folder'
 
 expect_exit 0 "$PROGRAM" --help
 expect_text out usage
+expect_text out '--swap N'
