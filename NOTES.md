@@ -56,11 +56,11 @@
 - After the dead wires, the report gives the dead spares, the repairs, the swap and the lanes that
   are off, each by lane. Only a verdict that accepts a speed with lanes off says how many lanes are
   in use.
-- If there's a `--swap`, or the saved settings have a spare in or a lane off, they're checked only if
-  this boot calls for the same wires on spares and the same lanes off. Training doesn't repeat the
-  steady patterns that decide that.
-- Saved settings don't say why a wire is on its spare. So a swap's settings serve for a repair of the
-  same wire, and a repair's for a swap.
+- If there's a `--swap`, or the saved settings have a spare in or a lane off, they're checked only
+  if this boot calls for the same wires on spares and the same lanes off. Training doesn't repeat
+  the steady patterns that decide that.
+- Saved settings don't say why a wire is on its spare. So a swap's settings serve for a repair of
+  the same wire, and a repair's for a swap.
 - A wire that passes the steady patterns, but has no passing region at the slowest speed, isn't
   called dead. It's named and left out, and no speed is accepted. So is one that can't share a
   threshold with most of the others, and the report says which it was. Neither is switched off, or
