@@ -255,6 +255,25 @@ test "settings never overwrite another board" with scenarios {
   })
 }
 
+const something_else = CommandResult {
+  exit_code: 2,
+  stderr: "memtrain: --settings names a file that holds something else\n",
+}
+
+test "settings never overwrite a board with a typo in it, or a file of notes" with scenarios {
+  typo = small.replace("]\n}", `], "stuck_lo": [5]}`)
+  with_boards(() => {
+    write_file("typo.json", typo)
+    expect run_command("small.json --settings typo.json") == something_else
+    expect read_file_bytes("typo.json") == typo
+    as_board = run_command("typo.json")
+    expect as_board.exit_code == 2 and as_board.stderr.contains("stuck_lo")
+
+    write_file("notes.txt", "Rev B: DQ3 drifts at 85 °C.\n")
+    expect run_command("small.json --settings notes.txt --retrain") == something_else
+  })
+}
+
 type Contents = any_board | long_file | flipped_bit | cut_short | zeroed_block
 
 test "damaged settings are replaced, but a board or a long file is left alone" (
@@ -279,11 +298,7 @@ test "damaged settings are replaced, but a board or a long file is left alone" (
     write_file("s", file)
     run = run_command("small.json --settings s" + if retrain { " --retrain" } else { "" })
     if contents is :any_board | :long_file {
-      expect run == CommandResult {
-        exit_code: 2,
-        stderr: "memtrain: --settings names a file that holds something else\n",
-      }
-
+      expect run == something_else
       expect read_file_bytes("s") == file
     } else {
       expect run.exit_code == 0 and run_command("small.json --settings s") == restored
