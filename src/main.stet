@@ -52,6 +52,18 @@ claim before io.save(_, file) {
   }
 }
 
+spec fn is_plain_text(contents: [u8]) -> Bool {
+  contents.size > 0 and contents.utf8() is not none and every byte in contents { byte != 0 }
+}
+
+// A file is replaced only after it's been read, and found to be missing or not plain text.
+claim before io.save(path, _) {
+  (any io.read(read_path, _) failed e { read_path == path and e.reason is :missing })
+    or any io.read(read_path, _) returned contents {
+      read_path == path and not is_plain_text(contents)
+    }
+}
+
 claim never uses files except [io.read, io.is_same_file, io.save]
 
 // The other claims speak of tests by way of `probe`, so nothing may go around it.

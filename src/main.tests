@@ -274,17 +274,28 @@ test "settings never overwrite a board with a typo in it, or a file of notes" wi
   })
 }
 
-type Contents = any_board | long_file | flipped_bit | cut_short | zeroed_block
+type Contents =
+  | any_board
+  | any_text
+  | long_file
+  | flipped_bit
+  | cut_short
+  | zeroed_block
+  | text_with_zero
+  | not_utf8
 
-test "damaged settings are replaced, but a board or a long file is left alone" (
+test "damaged settings are replaced, but plain text or a long file is left alone" (
   seed: u64,
   retrain: Bool,
+  text: Text,
 ) with scenarios {
   var rng = random.new(seed)
   contents = each(Contents.all)
   var file = saved.encode(Registers { threshold: rng.below(64) })
+  words = text.first_bytes(4000).bytes.filter(byte => byte != 0)
   match contents {
     :any_board => file = json.encode(random_board(edit rng, 1 + rng.below(8))).into_bytes()
+    :any_text => file = words + [u8(rng.between(1, 127))]
     :long_file => file = List.filled_by(4097 + rng.below(3), _ => u8(rng.below(256)))
     :flipped_bit => {
       at = rng.below(file.size)
@@ -292,12 +303,14 @@ test "damaged settings are replaced, but a board or a long file is left alone" (
     }
     :cut_short => file.truncate(rng.below(file.size))
     :zeroed_block => file = List.filled(4096, u8(0))
+    :text_with_zero => file = words + [0]
+    :not_utf8 => file = words + [u8(rng.between(128, 255))]
   }
 
   with_boards(() => {
     write_file("s", file)
     run = run_command("small.json --settings s" + if retrain { " --retrain" } else { "" })
-    if contents is :any_board | :long_file {
+    if contents is :any_board | :any_text | :long_file {
       expect run == something_else
       expect read_file_bytes("s") == file
     } else {
