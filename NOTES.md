@@ -23,6 +23,7 @@
 9. A wire that's alive runs on a spare only if `--swap` asked for that on this boot.
 10. With no `--swap`, and no swap in the saved settings, the output is as it was before there were
     swaps, seed for seed, and settings files from then still open.
+11. Settings never replace plain text.
 
 ## Other rules
 - A margin is rounded up to whole taps and threshold steps. One that the registers can't reach
@@ -70,8 +71,8 @@
 - Saved settings that pass are kept, even if the board could now go faster, and no diagram is drawn.
   So after one boot with `--time-margin 200`, boots without it stay slow until `--retrain`.
 - A boot that accepts no speed leaves the settings file as it was.
-- `--settings` refuses a file that holds a board, or has more than 4,096 bytes. Any other file that
-  doesn't hold settings counts as damaged, and is replaced.
+- The settings file is looked at once, before any test. Text that's put there during the boot isn't
+  noticed.
 - If a strobe and its wires differ by more than about 50 mm, their passing regions run off the end of
   the delay lines. Each speed is then searched afresh, which can take thousands of tests with the
   default margins, and with no margin 130,000, as many as a full sweep.

@@ -104,11 +104,6 @@ fn wire_to_swap(number: Int, layout: Board) -> Wire {
 // Settings take about 100 bytes, and damage might fill out their block on the disk.
 const max_settings_bytes = 4096
 
-fn is_board(file: [u8]) -> Bool {
-  _ = board.parse(file) catch _ { return false }
-  true
-}
-
 // Returns none if there's no such file yet. The file may be replaced, so this refuses one that
 // can't have been settings.
 fn read_settings_file(file: cli.File, board_file: cli.File) -> List<u8>? {
@@ -129,7 +124,11 @@ fn read_settings_file(file: cli.File, board_file: cli.File) -> List<u8>? {
     }
   }
 
-  if is_board(contents) { fail something_else }
+  // Settings begin with bytes that no text has, so they get past this even if they're cut short.
+  if not contents.is_empty() and not contents.has(0) and contents.utf8() is not none {
+    fail something_else
+  }
+
   contents
 }
 

@@ -4,6 +4,12 @@ test "settings read back as they were saved" (settings: Registers) {
   expect decode(encode(settings)) == settings
 }
 
+// The command refuses a file of plain text.
+test "settings are never text, even if they're cut short" (settings: Registers) {
+  file = encode(settings)
+  for size in 1..=file.size { expect file[..size].utf8() is none }
+}
+
 test "a file with any bit flipped, or cut short anywhere, is damaged" {
   file = encode(Registers { speed: :mt4800 })
   for at in 0..file.size {

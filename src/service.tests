@@ -337,10 +337,10 @@ test "a lane isn't switched off for a wire that's alive but out of reach" with s
 
 test "the fewest lanes has to be from one to the number fitted" with scenarios {
   on_machine(() => {
-    write_file("s", "damaged")
+    write_file("s", "damaged".bytes + [0])
     run = boot(healthy(), "--min-lanes {each("3", "9", "0", "-1", "1.5", "all")}")
     expect run.exit_code == 2 and run.stdout == "" and run.stderr.contains("min-lanes")
-    expect read_file_bytes("s") == "damaged".bytes
+    expect read_file_bytes("s") == "damaged".bytes + [0]
     expect boot(healthy(), "--min-lanes 2").exit_code == 0
   })
 }
@@ -448,9 +448,9 @@ test "a swap needs a wire that's on the board, in a lane with a spare" with scen
   no_wire = "memtrain: --swap names a wire that isn't on this board\n"
   (wire, stderr) = each((8, no_spare), (15, no_spare), (16, no_wire), (64, no_wire), (-1, no_wire))
   on_machine(() => {
-    write_file("s", "damaged")
+    write_file("s", "damaged".bytes + [0])
     expect boot(weak_wire(), "--swap {wire}") == CommandResult { exit_code: 2, stderr }
-    expect read_file_bytes("s") == "damaged".bytes
+    expect read_file_bytes("s") == "damaged".bytes + [0]
   })
 }
 
