@@ -77,6 +77,15 @@ test "a spare that no repair calls for changes nothing, even if it's dead" with 
 }
 
 // The spare's best delay is within the margin of the point at which DQ5 failed the saved settings.
+test "an empty settings file counts as damaged, and is replaced" with scenarios {
+  on_machine(() => {
+    write_file("s", "")
+    run = boot(healthy())
+    first = boot(healthy(), "--retrain").stdout
+    expect run == CommandResult { stdout: "The saved settings are damaged.\n" + first }
+  })
+}
+
 test "a wire that dies is replaced by its lane's spare" with scenarios {
   on_machine(() => {
     expect boot(healthy()).exit_code == 0
