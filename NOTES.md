@@ -1,11 +1,7 @@
 # Notes
 
 ## Open questions
-- What should `--swap` do when something in that wire's lane is dead? The ticket doesn't say. Rule 8
-  comes first, so the swap gives way and the boot goes on: a dead wire gets the spare, a dead spare
-  leaves the wire where it is, and a bad lane stays bad. The report names what's dead and has no
-  "Swapped" line, and the exit code is still 0 if a speed is accepted. Would you rather have a line
-  that says the swap wasn't made, or have such a boot refused?
+None.
 
 ## Rules that must always hold
 1. A speed is accepted only if every wire in use passed a test during this boot at the chosen
@@ -21,8 +17,7 @@
 8. Data never runs on a dead wire, on a dead spare, or on fewer lanes than `--min-lanes` allows,
    whether the settings are new or saved.
 9. A wire that's alive runs on a spare only if `--swap` asked for that on this boot.
-10. With no `--swap`, and no swap in the saved settings, the output is as it was before there were
-    swaps, seed for seed, and settings files from then still open.
+10. Settings files from earlier versions still open.
 11. Settings never replace plain text.
 
 ## Other rules

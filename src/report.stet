@@ -3,11 +3,14 @@
 import firmware/boot { Boot, Stale }
 import firmware/continuity { Faults }
 import firmware/diagnosis { Diagnosis }
+import firmware/edges { Windows }
 import firmware/margin { Margin, Point, Shortfall }
 import firmware/phy { Registers, Speed }
 import firmware/training { Training }
 import firmware/tuning { Rejection }
-import firmware/wires { Wire, WireSet, has, lane_of, max_lanes, max_wires, whole_lane, whole_lanes }
+import firmware/wires {
+  Wire, WireSet, has, lane_of, max_lanes, max_wires, only, whole_lane, whole_lanes,
+}
 import ./diagram
 
 // Neighbors are joined, as in "DQ0, DQ4-DQ6".
@@ -113,7 +116,7 @@ fn stale_text(stale: Stale) -> Text {
 fn rejection_text(rejection: Rejection) -> Text {
   match rejection {
     :no_eye(unseen) => "no passing region was found for {wire_names(unseen)}"
-    :no_shared_threshold => "no threshold was found at which every wire passes"
+    :no_shared_threshold => "no setting was found at which every wire has the margin"
     :too_narrow(short) => "too little timing margin on {wire_names(short)}"
     :failed_check(shortfall) => shortfall_text(shortfall)
   }
@@ -146,13 +149,32 @@ fn findings(training: Training, bus: WireSet) -> List<Text> {
   lines
 }
 
+// A rejected speed may blame any wire that the weak one has pulled the threshold away from.
+fn weakest_line(voltage: Windows, wires: WireSet) -> Text {
+  var weakest: WireSet = 0, least = Int.max_value()
+  for wire, window in voltage {
+    mv = (window.high - window.low) * phy.threshold_step_mv
+    if not has(wires, wire) or mv > least { continue }
+    weakest = if mv == least { weakest | only(wire) } else { only(wire) }
+    least = mv
+  }
+
+  "Weakest: {wire_names(weakest)}, with a voltage window of {least} mV."
+}
+
 // If no speed passed, the survey's timing is the best clue to why.
 fn margins(training: Training, margin: Margin) -> List<Text> {
   survey = training.survey
   if survey.wires == 0 { return [] }
   match training.outcome {
-    :accepted(tuning) | :incomplete(tuning) =>
-      diagram.draw(tuning.settings, survey.wires, margin, tuning.timing, tuning.voltage)
+    :accepted(tuning) | :incomplete(tuning) => {
+      var lines = diagram.draw(tuning.settings, survey.wires, margin, tuning.timing, tuning.voltage)
+      if training.rejections.any(rejection => rejection is not none) {
+        lines.push(weakest_line(tuning.voltage, survey.wires))
+      }
+
+      lines
+    }
     :no_speed => diagram.draw(survey.settings, survey.wires, margin, survey.timing, none)
   }
 }
@@ -240,7 +262,7 @@ test stale_text {
 
 test rejection_text {
   :no_eye(0b110)                        => "no passing region was found for DQ1-DQ2"
-  :no_shared_threshold                  => "no threshold was found at which every wire passes"
+  :no_shared_threshold                  => "no setting was found at which every wire has the margin"
   :failed_check(:out_of_reach)          => "the margin runs off the end of a register"
   :failed_check(:failed(:higher, 0b1))  => "DQ0 failed at the high voltage margin"
   :failed_check(:failed(:chosen, 0b10)) => "DQ1 failed at the chosen setting"

@@ -320,6 +320,7 @@ test "one lane is repaired while others are switched off, and a long spare costs
          DQ30  11  50  ..----======|======----..  50  270  ......----==|==--------.. 450
          DQ31  19  55  .-----======|======-----.  55  270  ......----==|==--------.. 480
         Key: | chosen  = required  - spare  . fails  x required, but fails  + or more
+        Weakest: DQ18, with a voltage window of 375 mV.
 
         Accepted 5600 MT/s on 2 of 4 lanes after 102 pattern tests.
 
@@ -418,9 +419,9 @@ test "a swap is made even if it slows the board" with scenarios {
     expect boot_unsaved(board, "--swap 15") == CommandResult {
       stdout: """
         Swapped: DQ15 runs on spare SP1.
-        Rejected 6400 MT/s: no threshold was found at which every wire passes.
-        Rejected 5600 MT/s: no threshold was found at which every wire passes.
-        Rejected 4800 MT/s: no threshold was found at which every wire passes.
+        Rejected 6400 MT/s: no setting was found at which every wire has the margin.
+        Rejected 5600 MT/s: no setting was found at which every wire has the margin.
+        Rejected 4800 MT/s: no setting was found at which every wire has the margin.
         Rejected 4000 MT/s: too little timing margin on DQ12, DQ15.
 
         Margins at 3200 MT/s, with the threshold at 445 mV:
@@ -444,6 +445,7 @@ test "a swap is made even if it slows the board" with scenarios {
          DQ14  31 130  ......----==|==----...... 130  330  .....-----==|==--------.. 450
          DQ15   0  55  ..........==|==-------... 190  285  ......----==|==----...... 300
         Key: | chosen  = required  - spare  . fails  x required, but fails  + or more
+        Weakest: DQ15, with a voltage window of 585 mV.
 
         Accepted 3200 MT/s after 234 pattern tests.
 
@@ -501,9 +503,9 @@ const checked: Str = "\nAccepted the saved settings for 6400 MT/s after 9 patter
 
 test "a swap is saved, and lasts only as long as it's asked for" with scenarios {
   as_built = """
-    Rejected 6400 MT/s: no threshold was found at which every wire passes.
-    Rejected 5600 MT/s: no threshold was found at which every wire passes.
-    Rejected 4800 MT/s: no threshold was found at which every wire passes.
+    Rejected 6400 MT/s: no setting was found at which every wire has the margin.
+    Rejected 5600 MT/s: no setting was found at which every wire has the margin.
+    Rejected 4800 MT/s: no setting was found at which every wire has the margin.
 
     Margins at 4000 MT/s, with the threshold at 430 mV:
     wire taps      early and late ps, 15 a column      low and high mV, 45 a column
@@ -526,6 +528,7 @@ test "a swap is saved, and lasts only as long as it's asked for" with scenarios 
      DQ14  13  95  ......----==|==----......  95  315  .....-----==|==--------.. 465
      DQ15  22  95  ......----==|==----...... 100  315  .....-----==|==---------. 495
     Key: | chosen  = required  - spare  . fails  x required, but fails  + or more
+    Weakest: DQ3, with a voltage window of 330 mV.
 
     Accepted 4000 MT/s after 144 pattern tests.
     Saved the settings.
