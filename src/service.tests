@@ -702,3 +702,65 @@ test "the weakest wire is named when a swap has given way to a dead wire" with s
     }
   })
 }
+
+test "a board that fails for voltage is drawn with the timing that it has" with scenarios {
+  board = Board { lanes: [quiet_lane(200.0, [200.0; 8], 200.0)] }
+  on_machine(() => {
+    expect boot_unsaved(board, "--time-margin 260") == CommandResult {
+      stdout: """
+        Rejected 6400 MT/s: no setting was found at which every wire has the margin.
+        Rejected 5600 MT/s: no setting was found at which every wire has the margin.
+        Rejected 4800 MT/s: no setting was found at which every wire has the margin.
+        Rejected 4000 MT/s: too little timing margin on DQ0-DQ7.
+        Rejected 3200 MT/s: too little timing margin on DQ0-DQ7.
+        Rejected 2400 MT/s: too little timing margin on DQ0-DQ7.
+
+        Margins at 1600 MT/s, with the threshold at 445 mV:
+        wire taps      early and late ps, 25 a column      low and high mV, 30 a column
+        DQS0  137
+         DQ0   15 275  .===========|===========. 280  330  .---------==|==---------. 330
+         DQ1   15 275  .===========|===========. 280  330  .---------==|==---------. 330
+         DQ2   15 275  .===========|===========. 280  330  .---------==|==---------. 330
+         DQ3   15 275  .===========|===========. 280  330  .---------==|==---------. 330
+         DQ4   15 275  .===========|===========. 280  330  .---------==|==---------. 330
+         DQ5   15 275  .===========|===========. 280  330  .---------==|==---------. 330
+         DQ6   15 275  .===========|===========. 280  330  .---------==|==---------. 330
+         DQ7   15 275  .===========|===========. 280  330  .---------==|==---------. 330
+        Key: | chosen  = required  - spare  . fails  x required, but fails  + or more
+        Weakest: DQ0-DQ7, with a voltage window of 660 mV.
+
+        Accepted 1600 MT/s after 151 pattern tests.
+
+        """,
+    }
+
+    expect boot_unsaved(board, "--time-margin 260 --voltage-margin 400") == CommandResult {
+      exit_code: 1,
+      stdout: """
+        Rejected 6400 MT/s: no setting was found at which every wire has the margin.
+        Rejected 5600 MT/s: no setting was found at which every wire has the margin.
+        Rejected 4800 MT/s: no setting was found at which every wire has the margin.
+        Rejected 4000 MT/s: no setting was found at which every wire has the margin.
+        Rejected 3200 MT/s: no setting was found at which every wire has the margin.
+        Rejected 2400 MT/s: too little timing margin on DQ0-DQ7.
+        Rejected 1600 MT/s: DQ0-DQ7 failed at the low voltage margin.
+
+        Margins at 1600 MT/s, with the threshold at 445 mV:
+        wire taps      early and late ps, 25 a column
+        DQS0  137
+         DQ0   15 275  .===========|===========. 280
+         DQ1   15 275  .===========|===========. 280
+         DQ2   15 275  .===========|===========. 280
+         DQ3   15 275  .===========|===========. 280
+         DQ4   15 275  .===========|===========. 280
+         DQ5   15 275  .===========|===========. 280
+         DQ6   15 275  .===========|===========. 280
+         DQ7   15 275  .===========|===========. 280
+        Key: | chosen  = required  - spare  . fails  x required, but fails  + or more
+
+        No speed was accepted after 102 pattern tests.
+
+        """,
+    }
+  })
+}
