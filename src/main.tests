@@ -441,3 +441,48 @@ test "after a rejected speed, the line below the key names the diagram's least v
       and wires_in(named) == List.filled_by(64, wire => wire).filter(wire => heights[wire] == least)
   })
 }
+
+// The timing margin is about the most that the board has, and the voltage margin is too much.
+test "if no speed passes, the timing is the board's own, and has no x if voltage was at fault" (
+  seed: u64,
+  lanes: LaneCount,
+  is_noisy: Bool,
+) with scenarios {
+  var rng = random.new(seed)
+  var board = skewed_board(edit rng, lanes)
+  extra_mm = 300.0 * rng.float()
+  for edit lane in board.lanes {
+    lane.strobe_mm += extra_mm
+    for edit length in lane.wires_mm { length += extra_mm }
+  }
+
+  if not is_noisy { board = without_noise(board) }
+  range = List.filled_by(63, n => n)
+  taps = range.partition_point(n => oracle.can_run(board, :mt1600, Margin { taps: n, steps: 0 }))
+  steps = range[..31].partition_point(n => {
+    oracle.can_run(board, :mt1600, Margin { taps: 0, steps: n })
+  })
+
+  margins = "--time-margin {5 * (taps - rng.below(8))} --voltage-margin {15 * min(steps + 4, 31)}"
+  with_boards(() => {
+    write_file("board.json", json.encode(board))
+    run = run_command("board.json {margins} --seed {seed}")
+    expect run.exit_code == 1
+    lines = run.stdout.lines()
+    if lines.any(line => line.starts_with("Rejected 1600") and line.ends_with("voltage margin.")) {
+      expect not lines.any(line => line.starts_with(" DQ") and line.has('x'))
+    }
+
+    if is_noisy { return }
+    title = "Margins at 1600 MT/s, with the threshold at "
+    [mv] = lines.filter_map(line => line.strip_prefix(title)?.trim_suffix(" mV:").to_int())
+      else panic("there's no diagram")
+    for wire in 0..8 * lanes {
+      timing =
+        oracle.timing_window(board, wire, :mt1600, (mv - 40) / 15) else panic("the eye is shut")
+      row = figures(run.stdout, "DQ{wire}")
+      phase = figures(run.stdout, "DQS{wire / 8}")[0] - row[0]
+      expect row[1..] == [5 * (phase - timing.low), 5 * (timing.high - phase)]
+    }
+  })
+}
