@@ -62,7 +62,9 @@ None.
   threshold with most of the others, and the report says which it was. Neither is switched off, or
   replaced without `--swap`.
 - A rejected speed names the wires that failed the first test to rule it out. Others may be short too.
-- If no speed passes, the diagram shows the timing at the slowest speed, without voltage.
+- If no speed passes, the diagram shows the timing that the try at 1600 MT/s measured, without
+  voltage. If a failed check then moved the threshold, it's still drawn at the one where the edges
+  were measured. If that try found no edges at the threshold that it chose, the survey's are drawn.
 - Saved settings that pass are kept, even if the board could now go faster, and no diagram is drawn.
   So after one boot with `--time-margin 200`, boots without it stay slow until `--retrain`.
 - A boot that accepts no speed leaves the settings file as it was.

@@ -162,7 +162,8 @@ fn weakest_line(voltage: Windows, wires: WireSet) -> Text {
   "Weakest: {wire_names(weakest)}, with a voltage window of {least} mV."
 }
 
-// If no speed passed, the survey's timing is the best clue to why.
+// If no speed passed, the timing at the slowest one is the best clue to why. The survey's is a last
+// resort, since it takes the first threshold that works, where the eyes may be narrower.
 fn margins(training: Training, margin: Margin) -> List<Text> {
   survey = training.survey
   if survey.wires == 0 { return [] }
@@ -175,7 +176,9 @@ fn margins(training: Training, margin: Margin) -> List<Text> {
 
       lines
     }
-    :no_speed => diagram.draw(survey.settings, survey.wires, margin, survey.timing, none)
+    :no_speed(some(timed)) =>
+      diagram.draw(timed.settings, survey.wires, margin, timed.windows, none)
+    :no_speed(none) => diagram.draw(survey.settings, survey.wires, margin, survey.timing, none)
   }
 }
 
@@ -192,7 +195,7 @@ fn verdict(training: Training, bus: WireSet, tests_run: Int) -> Text {
       "Accepted {speed_name(tuning.settings.speed)}{lanes_text(tuning.settings, bus)} {cost}."
     :incomplete(tuning) =>
       "No speed was accepted {cost}. The other wires pass at {speed_name(tuning.settings.speed)}."
-    :no_speed => "No speed was accepted {cost}."
+    :no_speed(_) => "No speed was accepted {cost}."
   }
 }
 

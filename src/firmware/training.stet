@@ -5,13 +5,13 @@ import ./diagnosis { Diagnosis }
 import ./margin { Margin, passed_with_margin }
 import ./phy { Phy, Speed }
 import ./refusal { Refusal }
-import ./tuning { Rejection, Survey, Tuning, survey, tune, was_confirmed }
+import ./tuning { Rejection, Survey, Timing, Tuning, survey, tune, was_confirmed }
 import ./wires { WireSet }
 
 pub type Outcome =
   | accepted(Tuning)
   | incomplete(Tuning)  // The wires that could be trained passed, but they aren't all those in use.
-  | no_speed
+  | no_speed(Timing?)   // This is what the try at the slowest speed measured.
 
 pub data Training {
   diagnosis: Diagnosis,
@@ -47,7 +47,7 @@ pub fn train(
   }
 
   // Each speed is tuned once at most, and only when all the faster ones have been rejected.
-  claim before tune(_, speed, _, _) {
+  claim before tune(_, speed) {
     tune.calls.size == Speed.all.size - 1 - Int(speed) and tune never returned _
   }
 
@@ -71,13 +71,15 @@ pub fn train(
     diagnosis,
     survey: known,
     rejections: [none; Speed.all.size],
-    outcome: :no_speed,
+    outcome: :no_speed(none),
   }
 
   if known.wires == 0 { return training }
 
   for speed in reverse Speed.all {
-    tuning = tune(known, speed, margin, refusal) catch rejection {
+    var timed: Timing? = none
+    tuning = tune(known, speed, margin, edit timed, refusal) catch rejection {
+      training.outcome = :no_speed(timed)
       training.rejections[Int(speed)] = rejection
       continue
     }

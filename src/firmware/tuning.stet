@@ -25,6 +25,9 @@ const max_corrections = 5
 // Settings that have passed the margin check, and each wire's windows around them.
 pub data Tuning { settings: Registers, timing: Windows, voltage: Windows }
 
+// The timing windows at the threshold of `settings`, whose delays fit them as well as any can.
+pub data Timing { settings: Registers, windows: Windows }
+
 pub type Rejection =
   | no_eye(WireSet)
   | no_shared_threshold
@@ -60,9 +63,15 @@ pub spec fn was_confirmed(settings: Registers, wires: WireSet, margin: Margin) -
   }
 }
 
-// Tunes the wires of an earlier survey for this speed.
-pub fn tune(known: Survey, speed: Speed, margin: Margin, refusal: Refusal? = none) -> Tuning
-    fails Rejection uses phy.Phy {
+// Tunes the wires of an earlier survey for this speed. If it gets as far as the timing edges, it
+// leaves them in `timed`, even if the speed is then rejected.
+pub fn tune(
+  known: Survey,
+  speed: Speed,
+  margin: Margin,
+  edit timed: Timing?,
+  refusal: Refusal? = none,
+) -> Tuning fails Rejection uses phy.Phy {
   claim if succeeds { passed_with_margin(result.settings, known.wires, margin) }
   claim if succeeds { was_confirmed(result.settings, known.wires, margin) }
   claim if succeeds { result.settings.speed == speed }
@@ -81,6 +90,14 @@ pub fn tune(known: Survey, speed: Speed, margin: Margin, refusal: Refusal? = non
   timed_at = measured.thresholds.middle()
   loop {
     invariant every confirm(refused, _, _) failed _ { not measured.allow(refused, wires, margin) }
+
+    if measured.thresholds.middle() == timed_at {
+      start = Registers { speed, threshold: Threshold(timed_at), wiring: known.settings.wiring }
+      timed = Timing {
+        settings: align(start, wires, measured.timing, margin.taps),
+        windows: measured.timing,
+      }
+    }
 
     settings = measured.center(speed, known.settings.wiring, wires, margin)
     passing = {

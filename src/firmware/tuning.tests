@@ -7,13 +7,18 @@ fn eye(low: Phase, high: Phase, lowest: Threshold = 0, highest: Threshold = 63) 
   Rectangle { phases: Window { low, high }, thresholds: Window { low: lowest, high: highest } }
 }
 
+fn tuned(known: Survey, speed: Speed = :mt1600, margin: Margin = required) -> Tuning {
+  var timed: Timing? = none
+  tune(known, speed, margin, edit timed)
+}
+
 // The board can change between the survey and the tuning.
-fn tune_on(surveyed: [Rectangle], tuned: [Rectangle]) -> Tuning {
+fn tune_on(surveyed: [Rectangle], eyes: [Rectangle]) -> Tuning {
   known = with Phy = RectangleBoard { eyes: surveyed } {
     survey(:mt1600, Wiring {}, 0b11, required)
   }
 
-  with Phy = RectangleBoard { eyes: tuned } { tune(known, :mt1600, required) }
+  with Phy = RectangleBoard { eyes } { tuned(known) }
 }
 
 test "each wire is centered in time, and the threshold in the window that they share" {
@@ -69,7 +74,7 @@ test "a point that fails its check is cut out of the window, and the wire is cen
     each((114, Window { low: 115, high: 140 }), (126, Window { low: 100, high: 125 }))
   var board = RectangleBoard { eyes: [eye(100, 140)] }
   known = with Phy = edit board { survey(:mt1600, Wiring {}, 0b1, required) }
-  tuning = with Phy = BoardWithFlaw { board, flaw } { tune(known, :mt1600, required) }
+  tuning = with Phy = BoardWithFlaw { board, flaw } { tuned(known) }
   expect tuning.timing[0] == window and tuning.settings.phase(0) == window.middle()
 }
 
@@ -123,7 +128,7 @@ test "every test keeps the wiring that the survey was given, and so do the setti
   wiring = Wiring { lanes: [:spare_for(1); 8] }
   margin = Margin { taps: 2, steps: 2 }
   with Phy = RectangleBoard { eyes } {
-    expect tune(survey(:mt1600, wiring, 0b11, margin), :mt2400, margin).settings.wiring == wiring
+    expect tuned(survey(:mt1600, wiring, 0b11, margin), :mt2400, margin).settings.wiring == wiring
     expect Phy.load.calls.all(call => call.args.registers.wiring == wiring)
   }
 }
