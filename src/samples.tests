@@ -81,3 +81,14 @@ pub fn dead_lines(board: Board) -> List<Text> {
 
   lines
 }
+
+pub fn lane_layout(
+  strobe_mm: F64,
+  wires_mm: [F64; 8],
+  jitter_ps: F64,
+  noise_mv: F64,
+) -> LaneLayout {
+  var lane = LaneLayout { strobe_mm, wires_mm: [0.0; 8], jitter_ps, noise_mv }
+  for wire, length in wires_mm { lane.wires_mm[wire] = length }
+  lane
+}

@@ -3,11 +3,10 @@ import json
 import server/scenarios { CommandResult, read_file_bytes, run_command, write_file }
 import ./board { Board, LaneLayout }
 import ./main
+import ./samples { lane_layout }
 
 fn quiet_lane(strobe_mm: F64, wires_mm: [F64; 8], spare_mm: F64) -> LaneLayout {
-  var lane = LaneLayout { strobe_mm, wires_mm: [0.0; 8], jitter_ps: 0.0, noise_mv: 0.0, spare_mm }
-  for wire, length in wires_mm { lane.wires_mm[wire] = length }
-  lane
+  LaneLayout { ..lane_layout(strobe_mm, wires_mm, 0.0, 0.0), spare_mm }
 }
 
 fn healthy() -> Board {

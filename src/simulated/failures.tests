@@ -6,7 +6,7 @@ import firmware/margin { Margin }
 import firmware/phy { Pattern, Phy, Registers }
 import firmware/wires { WireSet, has, whole_bus }
 import /src/board { Board }
-import /src/samples { skewed_board }
+import /src/samples { lane_layout, skewed_board }
 import /src/simulator { Simulator }
 
 const usual = Margin { taps: 6, steps: 4 }
@@ -78,4 +78,23 @@ test "nor is one on a thousand other boards, at the first boot or at later ones"
 test "a wire that fails the saved settings' check isn't trained back to the same point" {
   board = ordinary_board(743)
   _ = boot_without_failure(board, 744, saved: boot_without_failure(board, 743))
+}
+
+test "a wire that has failed while its edges were measured isn't accepted there" {
+  (lane, taps, steps, seed) = each(
+    (lane_layout(58.0, [86.0, 70.0, 52.0, 66.0, 66.0, 54.0, 70.0, 82.0], 16.0, 44.0), 2, 1, 432),
+    (
+      lane_layout(302.0, [309.0, 298.6, 296.8, 306.2, 307.2, 306.2, 307.6, 298.6], 13.0, 54.0),
+      6,
+      4,
+      6413,
+    ),
+    (lane_layout(64.0, [67.0, 70.0, 80.0, 78.0, 62.0, 68.0, 63.0, 66.0], 14.0, 45.0), 0, 0, 36_876),
+  )
+  _ = boot_without_failure(Board { lanes: [lane] }, seed, Margin { taps, steps })
+}
+
+test "nor is one that has failed a margin check, however the settings have moved since" {
+  lane = lane_layout(66.0, [63.0, 64.0, 80.0, 65.0, 67.0, 71.0, 74.0, 74.0], 153.0, 229.0)
+  _ = boot_without_failure(Board { lanes: [lane] }, 20_014, Margin { taps: 2, steps: 0 })
 }
