@@ -4,15 +4,20 @@ import firmware/boot { boot }
 import firmware/diagnosis { Fallbacks }
 import firmware/margin { Margin }
 import firmware/phy { Pattern, Phy, Registers }
-import firmware/wires { WireSet, has, whole_bus }
+import firmware/wires { LaneCount, Wire, WireSet, has, only, whole_bus }
 import /src/board { Board }
-import /src/samples { lane_layout, skewed_board }
+import /src/samples { lane_layout, random_board, skewed_board }
 import /src/simulator { Simulator }
 
 const usual = Margin { taps: 6, steps: 4 }
 
-// A simulated board that keeps the registers and the answer of each stress test.
-data Recorder { simulator: Simulator, tests: List<(Registers, WireSet)> = [] }
+// A simulated board that keeps the registers and the answer of each stress test. Each of `glitches`
+// makes a wire fail the stress test with that number, wherever it's sampled.
+data Recorder {
+  simulator: Simulator,
+  glitches: Map<Int, Wire> = Map(),
+  tests: List<(Registers, WireSet)> = [],
+}
 
 Recorder is Phy {
   fn load(edit self, registers: Registers) {
@@ -20,26 +25,22 @@ Recorder is Phy {
   }
 
   fn run(edit self, pattern: Pattern) -> WireSet {
-    failed = with Phy = edit @simulator { Phy.run(pattern) }
-    if pattern == :stress { @tests.push((@simulator.registers, failed)) }
+    var failed = with Phy = edit @simulator { Phy.run(pattern) }
+    if pattern != :stress { return failed }
+    if @glitches.get(@tests.size) is some(wire) { failed |= only(wire) }
+    @tests.push((@simulator.registers, failed))
     failed
   }
 }
 
 // Boots the board, and expects that no wire has failed within the margin of what it accepts.
-fn boot_without_failure(
-  board: Board,
-  seed: Int,
-  margin: Margin = usual,
-  saved: Registers? = none,
-) -> Registers {
-  var recorder = Recorder { simulator: Simulator(board, u64(seed)) }
-  booted = with Phy = edit recorder {
+fn Recorder.boot(edit self, board: Board, margin: Margin, saved: Registers?) -> Registers? {
+  booted = with Phy = edit self {
     boot(saved, whole_bus(board.lane_count()), Fallbacks {}, margin)
   }
 
-  settings = booted.settings() else panic("the board is a healthy one")
-  for (tested, failed) in recorder.tests {
+  settings = try booted.settings()
+  for (tested, failed) in @tests {
     if tested.speed != settings.speed { continue }
     steps = (tested.threshold - settings.threshold).abs()
     for wire in 0..8 * board.lanes.size {
@@ -51,6 +52,16 @@ fn boot_without_failure(
   }
 
   settings
+}
+
+fn boot_without_failure(
+  board: Board,
+  seed: Int,
+  margin: Margin = usual,
+  saved: Registers? = none,
+) -> Registers {
+  var recorder = Recorder { simulator: Simulator(board, u64(seed)) }
+  recorder.boot(board, margin, saved) else panic("the board is a healthy one")
 }
 
 fn ordinary_board(seed: Int) -> Board {
@@ -97,4 +108,23 @@ test "a wire that has failed while its edges were measured isn't accepted there"
 test "nor is one that has failed a margin check, however the settings have moved since" {
   lane = lane_layout(66.0, [63.0, 64.0, 80.0, 65.0, 67.0, 71.0, 74.0, 74.0], 153.0, 229.0)
   _ = boot_without_failure(Board { lanes: [lane] }, 20_014, Margin { taps: 2, steps: 0 })
+}
+
+// Real noise seldom fails a point that then passes fifteen tests, and a glitch nearly always does.
+test "no failure is forgotten, in whichever test of a boot it comes" (seed: u64, lanes: LaneCount) {
+  var rng = random.new(seed)
+  board = random_board(edit rng, lanes)
+  margin = Margin { taps: rng.between(2, 40), steps: rng.between(1, 12) }
+  var first = Recorder { simulator: Simulator(board, seed) }
+  trained = first.boot(board, margin, none)
+  for _ in 0..20 {
+    var recorder = Recorder { simulator: Simulator(board, rng.next()) }
+    for _ in 0..=rng.below(3) {
+      recorder.glitches[rng.below(first.tests.size + 1)] = rng.below(8 * lanes)
+    }
+
+    saved = if rng.below(4) == 0 { trained } else { none }
+    if saved is not none { recorder.glitches[rng.below(5)] = rng.below(8 * lanes) }
+    _ = recorder.boot(board, margin, saved)
+  }
 }
