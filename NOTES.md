@@ -19,6 +19,8 @@ None.
 9. A wire that's alive runs on a spare only if `--swap` asked for that on this boot.
 10. Settings files from earlier versions still open.
 11. Settings never replace plain text.
+12. A wire's accepted margin never takes in a point that it failed at that speed, in any test of
+    that boot.
 
 ## Other rules
 - A margin is rounded up to whole taps and threshold steps. One that the registers can't reach
@@ -32,9 +34,9 @@ None.
   steps or less. Some of those got no speed at all.
 - A pass is a sample. On ordinary boards, about 1 in 60 new settings fail the next boot's check, and
   are trained again.
-- A failure of saved settings, or one that's seen while a speed's timing edges are measured, rules
-  its point out for that boot. One that's seen in the survey or the search for a threshold doesn't,
-  so up to 3 in 1,000 noisy boards are accepted at a point that has failed once.
+- In rule 12, a margin takes in each phase from its early end to its late one at the chosen
+  threshold, and each threshold from its low end to its high one at the chosen phase. That's the
+  required margin. The diagram's figures beyond it are a sample.
 - What a wire failed before its repair doesn't count against its spare.
 - The trainer is told how many lanes are fitted, since a missing one looks like a dead strobe, and
   which of them have spares.

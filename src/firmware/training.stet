@@ -2,6 +2,7 @@
 pub module
 
 import ./diagnosis { Diagnosis }
+import ./failures { FailureLog, Failures }
 import ./margin { Margin, passed_with_margin }
 import ./phy { Phy, Speed }
 import ./refusal { Refusal }
@@ -66,7 +67,11 @@ pub fn train(
   claim if result.outcome is :accepted(_) { diagnosis.unrepaired() & used == 0 }
 
   in_use = diagnosis.wiring.in_use(bus)
-  known = survey(:mt1600, diagnosis.wiring, in_use & ~diagnosis.unrepaired(), margin)
+  var survey_log = FailureLog(in_use)
+  known = with Phy = edit survey_log {
+    survey(:mt1600, diagnosis.wiring, in_use & ~diagnosis.unrepaired(), margin)
+  }
+
   var training = Training {
     diagnosis,
     survey: known,
@@ -77,8 +82,11 @@ pub fn train(
   if known.wires == 0 { return training }
 
   for speed in reverse Speed.all {
+    var log = if speed == known.settings.speed { copy survey_log } else { FailureLog(in_use) }
     var timed: Timing? = none
-    tuning = tune(known, speed, margin, edit timed, refusal) catch rejection {
+    tuning = with Phy, Failures = edit log {
+      tune(known, speed, margin, edit timed, refusal)
+    } catch rejection {
       training.outcome = :no_speed(timed)
       training.rejections[Int(speed)] = rejection
       continue

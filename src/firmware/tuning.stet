@@ -6,6 +6,7 @@ part measurements, reach, surveys
 import ./align { align, short_of_margin }
 import ./coarse
 import ./edges { VoltageWindow, Window, Windows }
+import ./failures { Failures, check_history }
 import ./margin {
   Margin, Shortfall, check_margins, failures_at, max_taps, never_failed, passed_with_margin,
 }
@@ -63,6 +64,33 @@ pub spec fn was_confirmed(settings: Registers, wires: WireSet, margin: Margin) -
   }
 }
 
+// Checks these settings, and finds each wire's windows around them. `timing` is given if it has
+// been measured at their threshold.
+fn accept(
+  settings: Registers,
+  wires: WireSet,
+  margin: Margin,
+  refusal: Refusal?,
+  timing: Windows?,
+) -> Tuning fails Shortfall {
+  if refusal is some(refused) { refused.check(settings, wires, margin) }
+  passing = confirm(settings, wires, margin)
+
+  // Only now is it worth the tests to find each wire's own voltage edges.
+  voltage = edges.voltage_windows(settings, wires, passing)
+  windows = timing else edges.timing_windows(
+    settings,
+    wires,
+    settings.phases(),
+    reach: margin.taps,
+    is_centered: true,
+  )
+
+  // This comes last, since a wire can fail in any test.
+  check_history(settings, wires, margin)
+  Tuning { settings, timing: windows, voltage }
+}
+
 // Tunes the wires of an earlier survey for this speed. If it gets as far as the timing edges, it
 // leaves them in `timed`, even if the speed is then rejected.
 pub fn tune(
@@ -71,7 +99,7 @@ pub fn tune(
   margin: Margin,
   edit timed: Timing?,
   refusal: Refusal? = none,
-) -> Tuning fails Rejection uses phy.Phy {
+) -> Tuning fails Rejection uses phy.Phy, Failures {
   claim if succeeds { passed_with_margin(result.settings, known.wires, margin) }
   claim if succeeds { was_confirmed(result.settings, known.wires, margin) }
   claim if succeeds { result.settings.speed == speed }
@@ -100,33 +128,15 @@ pub fn tune(
     }
 
     settings = measured.center(speed, known.settings.wiring, wires, margin)
-    passing = {
-      if refusal is some(refused) { refused.check(settings, wires, margin) }
-      confirm(settings, wires, margin)
-    } catch shortfall {
+
+    // A correction to the threshold has moved the timing edges too.
+    timing = if settings.threshold == timed_at { some(measured.timing) } else { none }
+    return accept(settings, wires, margin, refusal, timing) catch shortfall {
       if corrections >= max_corrections { fail Rejection.failed_check(shortfall) }
       measured = measured.without(settings, wires, margin, shortfall)
         else fail Rejection.failed_check(shortfall)
       corrections += 1
       continue
     }
-
-    // Only now is it worth the tests to find each wire's own voltage edges.
-    voltage = edges.voltage_windows(settings, wires, passing)
-
-    // A correction to the threshold has moved the timing edges too.
-    timing = if settings.threshold == timed_at {
-      measured.timing
-    } else {
-      edges.timing_windows(
-        settings,
-        wires,
-        settings.phases(),
-        reach: margin.taps,
-        is_centered: true,
-      )
-    }
-
-    return Tuning { settings, timing, voltage }
   }
 }

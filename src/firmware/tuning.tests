@@ -9,7 +9,7 @@ fn eye(low: Phase, high: Phase, lowest: Threshold = 0, highest: Threshold = 63) 
 
 fn tuned(known: Survey, speed: Speed = :mt1600, margin: Margin = required) -> Tuning {
   var timed: Timing? = none
-  tune(known, speed, margin, edit timed)
+  with Phy, Failures = failures.FailureLog(known.wires) { tune(known, speed, margin, edit timed) }
 }
 
 // The board can change between the survey and the tuning.

@@ -76,7 +76,6 @@ test "a wire that has failed at the margin in training isn't accepted there" {
   _ = boot_without_failure(ordinary_board(seed), seed)
 }
 
-// The seeds are fixed, since NOTES.md doesn't promise this of every run.
 test "nor is one on a thousand other boards, at the first boot or at later ones" {
   margin = each(usual, Margin { taps: 14, steps: 2 })
   for seed in 0..1000 {
