@@ -5,7 +5,9 @@ import firmware/phy { Phy, Speed }
 import firmware/wires { whole_bus }
 import /src/board { Board, LaneLayout }
 import /src/oracle
-import /src/samples { even_board, random_board, skewed_board, unlike_lanes_board, without_noise }
+import /src/samples {
+  even_board, lane_layout, random_board, skewed_board, unlike_lanes_board, without_noise,
+}
 import /src/simulator { Simulator }
 import ./plain { train_as_built }
 
@@ -174,4 +176,34 @@ test "a skewed lane and a lossy one get the largest voltage margin that leaves t
     accepted = accepted_speed(board, Margin { taps, steps: steps - 1 })
     expect accepted is some(found) and found.rate >= speed.rate
   }
+}
+
+fn expect_speed_nine_times_in_ten(board: Board, margin: Margin, speed: Speed, seeds: Int) {
+  misses = List
+    .filled_by(seeds, n => accepted_speed(board, margin, u64(n + 1)))
+    .count(accepted => not (accepted is some(found) and found.rate >= speed.rate))
+  expect 10 * misses <= seeds
+}
+
+test "a lossy board gets its speed when the jitter is on the lane with less loss" {
+  lanes = [
+    lane_layout(412.0, [418.0, 417.0, 414.0, 408.0, 410.0, 403.0, 413.0, 416.0], 2.0, 9.0),
+    lane_layout(294.0, [302.0, 298.0, 298.0, 291.0, 296.0, 294.0, 304.0, 292.0], 37.0, 21.0),
+  ]
+
+  expect_speed_nine_times_in_ten(Board { lanes }, Margin { taps: 35, steps: 9 }, :mt1600, 100)
+}
+
+test "so does a skewed lane that seems to fit at a lossy one's threshold" {
+  lanes = [
+    lane_layout(48.0, [88.0, 46.0, 41.0, 34.0, 36.0, 42.0, 44.0, 43.0], 20.0, 19.0),
+    lane_layout(178.0, [185.0, 184.0, 180.0, 181.0, 186.0, 184.0, 181.0, 186.0], 18.0, 14.0),
+  ]
+
+  expect_speed_nine_times_in_ten(Board { lanes }, Margin { taps: 11, steps: 5 }, :mt2400, 100)
+}
+
+test "so does a lane whose eyes are nearly all blur" {
+  lanes = [lane_layout(55.0, [62.0, 65.0, 59.0, 57.0, 61.0, 57.0, 58.0, 60.0], 165.0, 112.0)]
+  expect_speed_nine_times_in_ten(Board { lanes }, Margin { taps: 0, steps: 0 }, :mt2400, 100)
 }
