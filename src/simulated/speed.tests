@@ -207,3 +207,51 @@ test "so does a lane whose eyes are nearly all blur" {
   lanes = [lane_layout(55.0, [62.0, 65.0, 59.0, 57.0, 61.0, 57.0, 58.0, 60.0], 165.0, 112.0)]
   expect_speed_nine_times_in_ten(Board { lanes }, Margin { taps: 0, steps: 0 }, :mt2400, 100)
 }
+
+type Trouble = loss | skew | blur
+
+fn troubled_board(edit rng: random.Rng, trouble: Trouble) -> Board {
+  var board = skewed_board(edit rng, 2, spread_mm: 12.0)
+  for at, edit layout in board.lanes {
+    extra_mm = match trouble {
+      :loss => 150.0 + 250.0 * rng.float()
+      :skew if at == 1 => 50.0 + 150.0 * rng.float()
+      else => 0.0
+    }
+
+    layout.strobe_mm += extra_mm
+    for edit length in layout.wires_mm { length += extra_mm }
+    layout.jitter_ps = if trouble == :blur {
+      40.0 + 140.0 * rng.float()
+    } else {
+      45.0 * rng.float()
+    }
+
+    layout.noise_mv = if trouble == :blur { 40.0 + 200.0 * rng.float() } else { 40.0 * rng.float() }
+  }
+
+  if trouble == :skew {
+    board.lanes[0].wires_mm[rng.below(8)] += 20.0 + 40.0 * rng.float()
+  }
+
+  board
+}
+
+// Each board is asked for the largest timing margin that leaves it a tap and a step to spare. The
+// seeds are fixed, since README.md says that a rare board does worse.
+test "lossy, skewed and noisy boards get a speed that's only just comfortable nine times in ten" {
+  set_time_limit(120s)
+  trouble = each(Trouble.all)
+  for seed in 0..40 {
+    var rng = random.new(seed)
+    board = troubled_board(edit rng, trouble)
+    (speed, steps) = (Speed.all[rng.below(2)], rng.below(8))
+    taps = List.filled_by(62, n => n).partition_point(n => {
+      oracle.can_run(board, speed, Margin { taps: n + 1, steps: steps + 1 })
+    })
+
+    if taps > 0 {
+      expect_speed_nine_times_in_ten(board, Margin { taps: taps - 1, steps }, speed, 30)
+    }
+  }
+}
