@@ -111,9 +111,12 @@ fn measure_beside(
 
 // The threshold comes first, since an eye is widest at its middle. But the narrowest eye's middle
 // needn't be that of the shared window, so a near miss is worth another look.
-fn measure(start: Registers, wires: WireSet, margin: Margin) -> Measurements {
-  thresholds = shared_thresholds(start, wires, margin)
-
+fn measure(
+  start: Registers,
+  thresholds: VoltageWindow,
+  wires: WireSet,
+  margin: Margin,
+) -> Measurements {
   // A step is worth a tap only in an eye that's low for its width, as a lossy wire's is. It has to
   // be worth twice that to a wire that's short on both sides.
   height = thresholds.high - thresholds.low

@@ -21,13 +21,30 @@ fn tight_wires(timing: Windows, wires: WireSet, margin: Margin) -> WireSet {
 
 // An eye is widest at its own middle threshold. The lossiest wire has the lowest one, and has the
 // most to gain from each step toward it.
-fn best_threshold(voltage: Windows, wires: WireSet) -> Phase {
-  var best: Phase = phy.max_threshold
+fn lossiest_window(voltage: Windows, wires: WireSet) -> Window {
+  var lossiest = Window { low: phy.max_threshold, high: phy.max_threshold }
   for wire, window in voltage {
-    if has(wires, wire) { best = min(best, window.middle()) }
+    if has(wires, wire) and window.low + window.high < lossiest.low + lossiest.high {
+      lossiest = window
+    }
   }
 
-  best
+  lossiest
+}
+
+// Returns the next threshold to try on the way to `best`, and rules out those that lie the other
+// way. Returns none if there's no other to try.
+fn step_toward(best: Phase, threshold: Phase, edit untried: Window) -> Phase? {
+  require untried.low <= threshold <= untried.high
+  claim if result is some(next) {
+    untried.low <= next <= untried.high
+      and untried.is_within(old untried)
+      and untried != old untried
+  }
+
+  if best == threshold { return none }
+  untried = try if best > threshold { untried.above(threshold) } else { untried.below(threshold) }
+  if best > threshold { min(best, untried.middle()) } else { max(best, untried.middle()) }
 }
 
 // Bisects the thresholds that have the voltage margin, for one that has the timing margin too.
@@ -49,17 +66,8 @@ fn measure_further_out(
     invariant untried.high <= phy.max_threshold - margin.steps
     decreases untried.high - untried.low
 
-    best = best_threshold(edges.voltage_windows(start, tight, thresholds), tight)
-    if best > threshold {
-      untried = try untried.above(threshold)
-      threshold = min(best, untried.middle())
-    } else if best < threshold {
-      untried = try untried.below(threshold)
-      threshold = max(best, untried.middle())
-    } else {
-      return none
-    }
-
+    lossiest = lossiest_window(edges.voltage_windows(start, tight, thresholds), tight)
+    threshold = try step_toward(lossiest.middle(), threshold, edit untried)
     around = Window { low: threshold - margin.steps, high: threshold + margin.steps }
     measured = measure_within(start, around, wires, margin) catch rejection {
       :too_narrow(short) = rejection else return none

@@ -91,6 +91,43 @@ fn accept(
   Tuning { settings, timing: windows, voltage }
 }
 
+// Centers the wires in these measurements, at the speed and with the wiring of `start`, and
+// corrects them until a check passes.
+fn settle(
+  take measured: Measurements,
+  start: Registers,
+  wires: WireSet,
+  margin: Margin,
+  refusal: Refusal?,
+  edit timed: Timing?,
+) -> Tuning {
+  timed_at = Registers { ..start, threshold: Threshold(measured.thresholds.middle()) }
+  var corrections = 0
+  loop {
+    invariant every confirm(refused, _, _) failed _ { not measured.allow(refused, wires, margin) }
+
+    // A correction to the threshold has moved the timing edges too.
+    timing = if measured.thresholds.middle() == timed_at.threshold {
+      some(measured.timing)
+    } else {
+      none
+    }
+
+    if timing is some(windows) {
+      timed = Timing { settings: align(timed_at, wires, windows, margin.taps), windows }
+    }
+
+    settings = measured.center(start.speed, start.wiring, wires, margin)
+    return accept(settings, wires, margin, refusal, timing) catch shortfall {
+      if corrections >= max_corrections { fail Rejection.failed_check(shortfall) }
+      measured = measured.without(settings, wires, margin, shortfall)
+        else fail Rejection.failed_check(shortfall)
+      corrections += 1
+      continue
+    }
+  }
+}
+
 // Tunes the wires of an earlier survey for this speed. If it gets as far as the timing edges, it
 // leaves them in `timed`, even if the speed is then rejected.
 pub fn tune(
@@ -114,29 +151,14 @@ pub fn tune(
   }
 
   wires = known.wires
-  var measured = measure(starting_point(known, speed, margin), wires, margin), corrections = 0
-  timed_at = measured.thresholds.middle()
-  loop {
-    invariant every confirm(refused, _, _) failed _ { not measured.allow(refused, wires, margin) }
-
-    if measured.thresholds.middle() == timed_at {
-      start = Registers { speed, threshold: Threshold(timed_at), wiring: known.settings.wiring }
-      timed = Timing {
-        settings: align(start, wires, measured.timing, margin.taps),
-        windows: measured.timing,
-      }
-    }
-
-    settings = measured.center(speed, known.settings.wiring, wires, margin)
-
-    // A correction to the threshold has moved the timing edges too.
-    timing = if settings.threshold == timed_at { some(measured.timing) } else { none }
-    return accept(settings, wires, margin, refusal, timing) catch shortfall {
-      if corrections >= max_corrections { fail Rejection.failed_check(shortfall) }
-      measured = measured.without(settings, wires, margin, shortfall)
-        else fail Rejection.failed_check(shortfall)
-      corrections += 1
-      continue
-    }
+  delays = starting_point(known, speed, margin)
+  thresholds = shared_thresholds(delays, wires, margin)
+  start = Registers {
+    ..delays,
+    speed,
+    threshold: Threshold(thresholds.middle()),
+    wiring: known.settings.wiring,
   }
+
+  settle(measure(start, thresholds, wires, margin), start, wires, margin, refusal, edit timed)
 }
