@@ -9,9 +9,9 @@ import ./phy { Pattern, Phy, Registers, max_phase, max_threshold, min_phase }
 import ./wires { Wire, WireSet, has, max_wires, only }
 
 pub port Failures {
-  // Returns how many taps or steps from these settings, toward this point, the wire has failed. It
-  // gives the nearest, which is 0 for the settings themselves.
-  distance(settings: Registers, wire: Wire, toward: Point) readonly -> Size?
+  // Returns the wires that have failed at these settings, or up to `reach` taps or steps from them
+  // toward this point.
+  within(settings: Registers, toward: Point, reach: u8) readonly -> WireSet
 }
 
 const phase_count = max_phase - min_phase + 1
@@ -44,15 +44,24 @@ pub FailureLog is Phy {
   }
 }
 
+// A point that's beyond the registers' reach has never been tested.
+fn FailureLog.has_failed(self, wire: Wire, phase: Int, threshold: Int) -> Bool {
+  min_phase <= phase <= max_phase
+    and 0 <= threshold <= max_threshold
+    and has(@failed[threshold][phase - min_phase], wire)
+}
+
 pub FailureLog is Failures {
-  fn distance(self, settings: Registers, wire: Wire, toward: Point) -> Size? {
-    for n in 0..phase_count {
-      row = try @failed.get(settings.threshold + toward.voltage.sign() * n)
-      failed = try row.get(settings.phase(wire) + toward.time.sign() * n - min_phase)
-      if has(failed, wire) { return n }
+  fn within(self, settings: Registers, toward: Point, reach: u8) -> WireSet {
+    var found: WireSet = 0
+    for wire, phase in settings.phases() {
+      for n in 0..=Int(reach) {
+        threshold = settings.threshold + toward.voltage.sign() * n
+        if @has_failed(wire, phase + toward.time.sign() * n, threshold) { found |= only(wire) }
+      }
     }
 
-    none
+    found
   }
 }
 
@@ -63,13 +72,7 @@ pub fn check_history(settings: Registers, wires: WireSet, margin: Margin) fails 
 
   for point in [Point.earlier, :later, :lower, :higher] {
     reach = if point.voltage == 0 { margin.taps } else { margin.steps }
-    var failed: WireSet = 0
-    for wire in 0..max_wires {
-      if has(wires, wire) and Failures.distance(settings, wire, point) is some(n) and n <= reach {
-        failed |= only(wire)
-      }
-    }
-
+    failed = Failures.within(settings, point, u8(reach)) & wires
     if failed != 0 { fail Shortfall.failed(point, failed) }
   }
 }

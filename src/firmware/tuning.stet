@@ -1,14 +1,15 @@
 // Finds the best settings for one speed, or the reason that there are none.
 pub module
 
-part measurements, reach, surveys
+part measurements, reach, second_look, surveys
 
 import ./align { align, short_of_margin }
 import ./coarse
 import ./edges { VoltageWindow, Window, Windows }
 import ./failures { Failures, check_history }
 import ./margin {
-  Margin, Shortfall, check_margins, failures_at, max_taps, never_failed, passed_with_margin,
+  Margin, Point, Shortfall, Taps, check_margins, failures_at, max_taps, never_failed,
+  passed_with_margin,
 }
 import ./phy { Phase, Registers, Speed, Threshold, max_phase, min_phase, probe }
 import ./refusal { Refusal }
@@ -28,6 +29,12 @@ pub data Tuning { settings: Registers, timing: Windows, voltage: Windows }
 
 // The timing windows at the threshold of `settings`, whose delays fit them as well as any can.
 pub data Timing { settings: Registers, windows: Windows }
+
+// What one try at a speed has seen.
+data Try {
+  timed: Timing? = none,
+  refused: [Registers?; max_corrections + 1] = [none; max_corrections + 1],
+}
 
 pub type Rejection =
   | no_eye(WireSet)
@@ -92,14 +99,16 @@ fn accept(
 }
 
 // Centers the wires in these measurements, at the speed and with the wiring of `start`, and
-// corrects them until a check passes.
+// corrects them until a check passes. It gives up if it comes to settings that an earlier try
+// refused.
 fn settle(
   take measured: Measurements,
   start: Registers,
   wires: WireSet,
   margin: Margin,
   refusal: Refusal?,
-  edit timed: Timing?,
+  edit this: Try,
+  earlier: Try = Try {},
 ) -> Tuning {
   timed_at = Registers { ..start, threshold: Threshold(measured.thresholds.middle()) }
   var corrections = 0
@@ -114,11 +123,13 @@ fn settle(
     }
 
     if timing is some(windows) {
-      timed = Timing { settings: align(timed_at, wires, windows, margin.taps), windows }
+      this.timed = Timing { settings: align(timed_at, wires, windows, margin.taps), windows }
     }
 
     settings = measured.center(start.speed, start.wiring, wires, margin)
+    if earlier.refused.has(settings) { fail Rejection.no_shared_threshold }
     return accept(settings, wires, margin, refusal, timing) catch shortfall {
+      this.refused[corrections] = settings
       if corrections >= max_corrections { fail Rejection.failed_check(shortfall) }
       measured = measured.without(settings, wires, margin, shortfall)
         else fail Rejection.failed_check(shortfall)
@@ -128,8 +139,8 @@ fn settle(
   }
 }
 
-// Tunes the wires of an earlier survey for this speed. If it gets as far as the timing edges, it
-// leaves them in `timed`, even if the speed is then rejected.
+// Tunes the wires of an earlier survey for this speed. If it rejects the speed after it has
+// measured the timing edges, it leaves them in `timed`.
 pub fn tune(
   known: Survey,
   speed: Speed,
@@ -160,5 +171,18 @@ pub fn tune(
     wiring: known.settings.wiring,
   }
 
-  settle(measure(start, thresholds, wires, margin), start, wires, margin, refusal, edit timed)
+  var first = Try {}, second = Try {}
+  settle(
+    measure(start, thresholds, wires, margin),
+    start,
+    wires,
+    margin,
+    refusal,
+    edit first,
+  ) catch rejection {
+    // Unless a second look saves the speed, it's the first try that's reported.
+    timed = first.timed
+    measured = look_again(known, start, thresholds, first, margin) else fail rejection
+    settle(measured, start, wires, margin, refusal, edit second, first) catch _ { fail rejection }
+  }
 }
