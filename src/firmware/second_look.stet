@@ -8,7 +8,7 @@ part of tuning
 const ordinary_loss = 20
 
 // An edge is trusted once it has passed this many tests running.
-const firm_passes = 6
+const firm_passes = 10
 
 // Returns how many taps or steps of margin a try may have missed. Both blur and a poor threshold
 // narrow an eye, so this grows with what the narrowest one lost in the survey.
@@ -69,9 +69,13 @@ fn firm_timing(start: Registers, wires: WireSet) -> Windows {
   timing
 }
 
-// Does the same for the thresholds that all the wires share.
-fn firm_thresholds(settings: Registers, wires: WireSet) -> VoltageWindow {
-  var window = edges.shared_voltage_window(settings, wires), passes = 0
+// Wears in the edges of the thresholds that all the wires share, until they hold firm too.
+fn firm_thresholds(
+  settings: Registers,
+  wires: WireSet,
+  take window: VoltageWindow,
+) -> VoltageWindow {
+  var passes = 0
   while window.high - window.low >= 2 and passes < firm_passes {
     decreases (window.high - window.low) * firm_passes - passes + firm_passes
 
@@ -93,11 +97,17 @@ fn find_room(
   wires: WireSet,
   margin: Margin,
 ) -> Measurements? {
-  thresholds = firm_thresholds(settings, wires)
-  if thresholds.high - thresholds.low <= 2 * margin.steps { return none }
+  blurred = edges.shared_voltage_window(settings, wires)
+  if blurred.high - blurred.low <= 2 * margin.steps { return none }
 
-  var untried = Window { low: thresholds.low + margin.steps, high: thresholds.high - margin.steps }
-  var threshold = untried.middle()
+  // The middle is tried even if the firm window is too low, since a wire may still be off center.
+  thresholds = firm_thresholds(settings, wires, blurred)
+  var threshold = thresholds.middle().clamp(margin.steps, phy.max_threshold - margin.steps)
+  var untried = Window {
+    low: min(thresholds.low + margin.steps, threshold),
+    high: max(thresholds.high - margin.steps, threshold),
+  }
+
   loop {
     invariant margin.steps <= untried.low <= threshold <= untried.high
     invariant untried.high <= phy.max_threshold - margin.steps
