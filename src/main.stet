@@ -66,8 +66,9 @@ claim before io.save(path, _) {
 
 claim never uses files except [io.read, io.is_same_file, io.save]
 
-// The other claims speak of tests by way of `probe`, so nothing may go around it.
+// The other claims speak of tests and loads by way of these, so nothing may go around them.
 claim never uses Phy.run except [phy.probe]
+claim never uses Phy.load except [phy.latch]
 
 // The firmware learns of the board by setting registers and running patterns, and in no other way.
 claim never uses Phy except [Phy.load, Phy.run]

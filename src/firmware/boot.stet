@@ -3,7 +3,7 @@ pub module
 
 import ./diagnosis { Diagnosis, Fallbacks, diagnose }
 import ./margin { Margin, Shortfall, check_margins, never_failed, passed_with_margin }
-import ./phy { Phy, Registers }
+import ./phy { Phy, Registers, latch, probe }
 import ./refusal { Refusal }
 import ./training { Training, train }
 import ./tuning { was_confirmed }
@@ -87,7 +87,7 @@ pub fn boot(saved: Registers?, bus: WireSet, fallbacks: Fallbacks, margin: Margi
   }
 
   claim if result.settings() is some(settings) {
-    last Phy.load(loaded) returned _ and loaded == settings
+    last latch(loaded) returned _ and loaded == settings
   }
 
   // The steady patterns are run once at most, and what they found is reported.
@@ -139,7 +139,7 @@ pub fn boot(saved: Registers?, bus: WireSet, fallbacks: Fallbacks, margin: Margi
       and (known is none) == (settings.wiring == Wiring {} and fallbacks.swap is none)
   }
 
-  claim if result is :restored(_, none) { Phy.run.calls.size == 5 and never_failed(bus) }
+  claim if result is :restored(_, none) { probe.calls.size == 5 and never_failed(bus) }
   claim check_saved.calls.size <= 1
   claim if result is :restored(_, _) { check_saved returned _ }
   claim before check_saved(checked, known, tested, required) {

@@ -28,11 +28,20 @@ pub fn FailureLog.new(wires: WireSet) -> FailureLog { FailureLog { wires } }
 
 pub FailureLog is Phy {
   fn load(edit self, registers: Registers) uses phy.Phy {
+    claim Phy.load.calls.size == 1 and last Phy.load(loaded) returned _ and loaded == registers
+    claim self == FailureLog { ..old self, registers }
+
     @registers = registers
     Phy.load(registers)
   }
 
   fn run(edit self, pattern: Pattern) -> WireSet uses phy.Phy {
+    // The test and its answer go through unchanged.
+    claim Phy.run.calls.size == 1
+      and last Phy.run(sent) returned failed
+      and sent == pattern
+      and failed == result
+
     failed = Phy.run(pattern)
     for wire in 0..max_wires {
       if has(failed & @wires, wire) {

@@ -99,7 +99,7 @@ pub fn check_margins(settings: Registers, wires: WireSet, margin: Margin) fails 
   claim if succeeds { never_failed(wires) and probe.calls.size == 5 }
 
   // The chosen point comes last, so that the registers are left there.
-  claim if succeeds { last Phy.load(loaded) returned _ and loaded == settings }
+  claim if succeeds { last phy.latch(loaded) returned _ and loaded == settings }
 
   // Settings are refused only for a test that a wire failed, or one that can't be run.
   claim if fails {

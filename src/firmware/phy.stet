@@ -91,6 +91,13 @@ pub port Phy {
   run(pattern: Pattern) -> WireSet
 }
 
+// Every load comes through here, so a claim can speak of the last one, even across a `FailureLog`.
+pub fn latch(registers: Registers) uses Phy {
+  claim Phy.load.calls.size == 1 and last Phy.load(loaded) returned _ and loaded == registers
+
+  Phy.load(registers)
+}
+
 // Runs one pattern test with these registers, and returns the wires that failed it.
 pub fn probe(registers: Registers, pattern: Pattern) -> WireSet uses Phy {
   // There's one test, of the pattern and the registers that were asked for, and this is its answer.
@@ -101,7 +108,7 @@ pub fn probe(registers: Registers, pattern: Pattern) -> WireSet uses Phy {
 
   claim last Phy.run returned failed and failed == result
 
-  Phy.load(registers)
+  latch(registers)
   Phy.run(pattern)
 }
 

@@ -4,7 +4,7 @@ pub module
 import ./diagnosis { Diagnosis }
 import ./failures { FailureLog, Failures }
 import ./margin { Margin, passed_with_margin }
-import ./phy { Phy, Speed }
+import ./phy { Phy, Speed, latch }
 import ./refusal { Refusal }
 import ./tuning { Rejection, Survey, Timing, Tuning, survey, tune, was_confirmed }
 import ./wires { WireSet }
@@ -35,7 +35,7 @@ pub fn train(
   claim if result.outcome is :accepted(tuning) { passed_with_margin(tuning.settings, used, margin) }
   claim if result.outcome is :accepted(tuning) { was_confirmed(tuning.settings, used, margin) }
   claim if result.outcome is :accepted(tuning) {
-    last Phy.load(loaded) returned _ and loaded == tuning.settings
+    last latch(loaded) returned _ and loaded == tuning.settings
   }
 
   claim if result.outcome is :accepted(tuning) and refusal is some(refused) {
@@ -93,7 +93,7 @@ pub fn train(
     }
 
     // Measuring the voltage edges has left the threshold somewhere else.
-    Phy.load(tuning.settings)
+    latch(tuning.settings)
     training.outcome = if known.wires == in_use { :accepted(tuning) } else { :incomplete(tuning) }
     break
   }

@@ -110,10 +110,21 @@ fn settle(
   edit this: Try,
   earlier: Try = Try {},
 ) -> Tuning {
+  claim before confirm(settings, _, _) {
+    settings.speed == start.speed
+      and not earlier.refused.has(settings)
+      and every confirm(refused, _, _) failed _ { refused != settings }
+  }
+
+  claim every confirm(refused, _, _) failed _ { this.refused.has(refused) }
+
   timed_at = Registers { ..start, threshold: Threshold(measured.thresholds.middle()) }
   var corrections = 0
   loop {
-    invariant every confirm(refused, _, _) failed _ { not measured.allow(refused, wires, margin) }
+    invariant every confirm(refused, _, _) failed _ {
+      not measured.allow(refused, wires, margin)
+        and any at in 0..corrections { this.refused[at] == refused }
+    }
 
     // A correction to the threshold has moved the timing edges too.
     timing = if measured.thresholds.middle() == timed_at.threshold {
