@@ -26,6 +26,12 @@ pub type FailureLog {
 
 pub fn FailureLog.new(wires: WireSet) -> FailureLog { FailureLog { wires } }
 
+spec fn FailureLog.keeps(self, earlier: FailureLog) -> Bool {
+  @wires == earlier.wires and @registers == earlier.registers and every threshold in 0..64 {
+    every at in 0..phase_count { earlier.failed[threshold][at] & ~@failed[threshold][at] == 0 }
+  }
+}
+
 pub FailureLog is Phy {
   fn load(edit self, registers: Registers) uses phy.Phy {
     claim Phy.load.calls.size == 1 and last Phy.load(loaded) returned _ and loaded == registers
@@ -42,8 +48,25 @@ pub FailureLog is Phy {
       and sent == pattern
       and failed == result
 
+    // Each failure is logged, and none is ever forgotten.
+    spec before = old self
+    claim every wire in 0..64 {
+      if has(result & @wires, wire) {
+        @has_failed(wire, @registers.phase(wire), @registers.threshold)
+      }
+    }
+
+    claim @keeps(before)
+
     failed = Phy.run(pattern)
     for wire in 0..max_wires {
+      invariant @keeps(before)
+      invariant every done in 0..wire {
+        if has(failed & @wires, done) {
+          @has_failed(done, @registers.phase(done), @registers.threshold)
+        }
+      }
+
       if has(failed & @wires, wire) {
         @failed[@registers.threshold][@registers.phase(wire) - min_phase] |= only(wire)
       }
@@ -60,28 +83,70 @@ fn FailureLog.has_failed(self, wire: Wire, phase: Int, threshold: Int) -> Bool {
     and has(@failed[threshold][phase - min_phase], wire)
 }
 
+fn FailureLog.has_failed_within(
+  self,
+  wire: Wire,
+  settings: Registers,
+  toward: Point,
+  reach: u8,
+) -> Bool {
+  spec phase = settings.strobe_delays[wire / 8] - settings.wire_delays[wire]
+  claim result == any n in 0..reach + 1 {
+    @has_failed(wire, phase + toward.time * n, settings.threshold + toward.voltage * n)
+  }
+
+  for n in 0..Int(reach) + 1 {
+    threshold = settings.threshold + toward.voltage.sign() * n
+    if @has_failed(wire, settings.phase(wire) + toward.time.sign() * n, threshold) { return true }
+  }
+
+  false
+}
+
 pub FailureLog is Failures {
   fn within(self, settings: Registers, toward: Point, reach: u8) -> WireSet {
+    claim every wire in 0..64 {
+      has(result, wire) == @has_failed_within(wire, settings, toward, reach)
+    }
+
     var found: WireSet = 0
-    for wire, phase in settings.phases() {
-      for n in 0..=Int(reach) {
-        threshold = settings.threshold + toward.voltage.sign() * n
-        if @has_failed(wire, phase + toward.time.sign() * n, threshold) { found |= only(wire) }
+    for wire in 0..max_wires {
+      invariant every done in 0..64 {
+        has(found, done) == (done < wire and @has_failed_within(done, settings, toward, reach))
       }
+
+      if @has_failed_within(wire, settings, toward, reach) { found |= only(wire) }
     }
 
     found
   }
 }
 
+spec fn was_clear(settings: Registers, wires: WireSet, point: Point, distance: Int) -> Bool {
+  any Failures.within(from, toward, reach) returned failed {
+    from == settings and toward == point and reach == distance and failed & wires == 0
+  }
+}
+
+fn check_side(settings: Registers, wires: WireSet, point: Point, reach: u8) {
+  failed = Failures.within(settings, point, reach) & wires
+  if failed != 0 { fail Shortfall.failed(point, failed) }
+}
+
 // Fails as the margin check would, but without a test, if a wire has failed within the margin.
 pub fn check_history(settings: Registers, wires: WireSet, margin: Margin) fails Shortfall
     uses Failures {
+  claim if succeeds {
+    was_clear(settings, wires, :earlier, margin.taps)
+      and was_clear(settings, wires, :later, margin.taps)
+      and was_clear(settings, wires, :lower, margin.steps)
+      and was_clear(settings, wires, :higher, margin.steps)
+  }
+
   claim if fails :failed(_, failed) { failed & wires != 0 }
 
-  for point in [Point.earlier, :later, :lower, :higher] {
-    reach = if point.voltage == 0 { margin.taps } else { margin.steps }
-    failed = Failures.within(settings, point, u8(reach)) & wires
-    if failed != 0 { fail Shortfall.failed(point, failed) }
-  }
+  check_side(settings, wires, :earlier, u8(margin.taps))
+  check_side(settings, wires, :later, u8(margin.taps))
+  check_side(settings, wires, :lower, u8(margin.steps))
+  check_side(settings, wires, :higher, u8(margin.steps))
 }

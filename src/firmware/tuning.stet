@@ -167,6 +167,13 @@ pub fn tune(
     refused.is_heeded_by(result.settings, known.wires)
   }
 
+  // After the last test, the accepted margin is held against every failure in the log.
+  claim if succeeds {
+    after probe(_, _) returned _ {
+      check_history(result.settings, known.wires, margin) returned _
+    }
+  }
+
   // Settings that have failed are never checked again, in the hope of kinder noise.
   claim before confirm(settings, _, _) {
     settings.speed == speed and every confirm(refused, _, _) failed _ { refused != settings }
