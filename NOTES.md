@@ -21,17 +21,16 @@ None.
 11. Settings never replace plain text.
 12. A wire's accepted margin never takes in a point that it failed at that speed, in any test of
     that boot.
+13. Finding missed speeds and keeping rule 12 cost ordinary boards at most 5% more tests on average,
+    and saved settings none.
 
 ## Other rules
 - A margin is rounded up to whole taps and threshold steps. One that the registers can't reach
   counts as not met. In time, it's tested by moving the strobes.
-- "Comfortably" in rule 7 means with a tap and a step to spare in the worst noise. The search is a
-  sample of a noisy board, so an unlucky run may still settle for the next speed down.
-- Only a sweep of every threshold could make sure of rule 7, and the aim is few tests, so the search
-  can fall short. Without noise it did on 5 of 360,000 generated boards, such as
-  `unlike_lanes_board` with seed 227,804, 2 lanes and the default margins. With noise it did on 1 to
-  10 in 10,000 with the default margins, and on up to 40 in 10,000 with margins of three taps and
-  steps or less. Some of those got no speed at all.
+- Only a sweep of every threshold could make sure of rule 7, and the aim is few tests. So a board
+  should get a comfortable speed nine times in ten, and README.md gives the limit that remains.
+- A second look accepts a speed only with a tap to spare, as far as it can measure. If it fails, the
+  report gives the first try's reason and timing, and only the count of tests shows it.
 - A pass is a sample. On ordinary boards, about 1 in 60 new settings fail the next boot's check, and
   are trained again.
 - In rule 12, a margin takes in each phase from its early end to its late one at the chosen
