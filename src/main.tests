@@ -6,22 +6,12 @@ import server/scenarios {
 }
 import firmware/phy { Speed }
 import firmware/wires { LaneCount }
+import ./command/machine { broken, on_machine, small }
 import ./oracle
 import ./samples { dead_lines, even_board, random_board, skewed_board, without_noise }
 
-const small: [u8] = embed "../boards/small.json"
-const broken: [u8] = embed "../boards/broken.json"
-
-fn with_boards(scene: fn()) {
-  scenarios.run(main, autostart: false, () => {
-    write_file("small.json", small)
-    write_file("broken.json", broken)
-    scene()
-  })
-}
-
 test "dead wires are named" with scenarios {
-  with_boards(() => {
+  on_machine(() => {
     run = run_command("broken.json")
     expect run.exit_code == 1
     expect run.stdout.lines().filter(line => line.starts_with("Dead")) == [
@@ -62,7 +52,7 @@ test "any mix of dead wires and strobes is named exactly, on any board" (
   var rng = random.new(seed)
   healthy = random_board(edit rng, lanes)
   damaged = kill_some(edit rng, healthy)
-  with_boards(() => {
+  on_machine(() => {
     write_file("healthy.json", json.encode(healthy))
     expect not run_command("healthy.json --seed {seed}").stdout.contains("Dead")
 
@@ -79,7 +69,7 @@ test "wires that die after settings were saved are named, and the others are sti
   var rng = random.new(seed)
   healthy = skewed_board(edit rng, lanes)
   damaged = kill_some(edit rng, healthy)
-  with_boards(() => {
+  on_machine(() => {
     write_file("board.json", json.encode(healthy))
     expect run_command("board.json --settings s --seed {seed}").exit_code == 0
     first = read_file_bytes("s")
@@ -99,7 +89,7 @@ test "wires that die after settings were saved are named, and the others are sti
 }
 
 test "a board that can't be read is refused" with scenarios {
-  with_boards(() => {
+  on_machine(() => {
     expect run_command("none.json")
       == CommandResult { exit_code: 2, stderr: "memtrain: \"none.json\": no such file or folder\n" }
     write_file("empty.json", `{"lanes": []}`)
@@ -111,7 +101,7 @@ test "a board that can't be read is refused" with scenarios {
 }
 
 test "a board is trained at the fastest speed that has the margin" with scenarios {
-  with_boards(() => {
+  on_machine(() => {
     lines = run_command("small.json").stdout.lines().map(line => copy line)
     expect lines[0] == "Rejected 6400 MT/s: too little timing margin on DQ0-DQ7."
     expect lines[1] == "Rejected 5600 MT/s: too little timing margin on DQ1."
@@ -124,7 +114,7 @@ test "a board is trained at the fastest speed that has the margin" with scenario
 }
 
 test "no speed is accepted with a wire that can't be trained, or too little margin" with scenarios {
-  with_boards(() => {
+  on_machine(() => {
     expect run_command("broken.json").stdout.ends_with("The other wires pass at 4800 MT/s.\n")
 
     write_file("long.json", small.replace("51.5", "300"))
@@ -147,7 +137,7 @@ fn noisy_and_lossy(noise_mv: F64, length_mm: F64) -> Board {
 }
 
 test "wires that need another threshold aren't said to have no passing region" with scenarios {
-  with_boards(() => {
+  on_machine(() => {
     write_file("board.json", json.encode(noisy_and_lossy(380.0, 700.0)))
     run = run_command("board.json --voltage-margin 30")
     expect run.exit_code == 1
@@ -165,7 +155,7 @@ test "no passing region is said to be missing at a speed that each lane could ru
   // An eye that's cut off is searched for again at each speed.
   if rng.below(2) == 0 { board.lanes[0].strobe_mm = 110.0 }
   margin = Margin { taps: rng.between(2, 6), steps: rng.between(1, 2) }
-  with_boards(() => {
+  on_machine(() => {
     write_file("board.json", json.encode(board))
     stdout = run_command(
       "board.json --time-margin {5 * margin.taps} --voltage-margin {15 * margin.steps}"
@@ -180,14 +170,14 @@ test "no passing region is said to be missing at a speed that each lane could ru
 }
 
 test "a margin that the registers could never reach is refused" with scenarios {
-  with_boards(() => {
+  on_machine(() => {
     expect run_command("small.json --time-margin 636").exit_code == 2
     expect run_command("small.json --voltage-margin 466").exit_code == 2
   })
 }
 
 test "every wire that could be trained has a diagram, even if no speed passes" with scenarios {
-  with_boards(() => {
+  on_machine(() => {
     expect run_command("small.json").stdout.count("\n DQ") == 8
     expect run_command("broken.json").stdout.count("\n DQ") == 14
 
@@ -201,7 +191,7 @@ const restored = CommandResult {
 }
 
 test "the first boot saves its settings, and later ones only check them" with scenarios {
-  with_boards(() => {
+  on_machine(() => {
     expect run_command("small.json --settings s").stdout.ends_with("\nSaved the settings.\n")
     first = read_file_bytes("s")
     expect run_command("small.json --settings s --seed 2") == restored
@@ -211,7 +201,7 @@ test "the first boot saves its settings, and later ones only check them" with sc
 }
 
 test "saved settings that fail, or are damaged, are replaced" with scenarios {
-  with_boards(() => {
+  on_machine(() => {
     write_file("other.json", small.replace("51.5", "62"))
     expect run_command("other.json --settings s").exit_code == 0
     expect run_command("small.json --settings s").stdout
@@ -226,7 +216,7 @@ test "saved settings that fail, or are damaged, are replaced" with scenarios {
 }
 
 test "nothing is saved unless a speed is accepted" with scenarios {
-  with_boards(() => {
+  on_machine(() => {
     expect run_command("broken.json --settings s").exit_code == 1
     expect read_file_bytes("s") is none
 
@@ -237,7 +227,7 @@ test "nothing is saved unless a speed is accepted" with scenarios {
 }
 
 test "settings never overwrite the board, and a failed save is reported" with scenarios {
-  with_boards(() => {
+  on_machine(() => {
     expect run_command("small.json --settings ./small.json --retrain")
       == CommandResult { exit_code: 2, stderr: "memtrain: --settings names the board's own file\n" }
 
@@ -248,7 +238,7 @@ test "settings never overwrite the board, and a failed save is reported" with sc
 
 // This is what `memtrain --settings *.json` becomes in a folder with two boards.
 test "settings never overwrite another board" with scenarios {
-  with_boards(() => {
+  on_machine(() => {
     run = run_command("--settings broken.json small.json")
     expect read_file_bytes("broken.json") == broken
     expect run.exit_code == 2 and run.stdout == ""
@@ -262,7 +252,7 @@ const something_else = CommandResult {
 
 test "settings never overwrite a board with a typo in it, or a file of notes" with scenarios {
   typo = small.replace("]\n}", `], "stuck_lo": [5]}`)
-  with_boards(() => {
+  on_machine(() => {
     write_file("typo.json", typo)
     expect run_command("small.json --settings typo.json") == something_else
     expect read_file_bytes("typo.json") == typo
@@ -307,7 +297,7 @@ test "damaged settings are replaced, but plain text or a long file is left alone
     :not_utf8 => file = words + [u8(rng.between(128, 255))]
   }
 
-  with_boards(() => {
+  on_machine(() => {
     write_file("s", file)
     run = run_command("small.json --settings s" + if retrain { " --retrain" } else { "" })
     if contents is :any_board | :any_text | :long_file {
@@ -320,7 +310,7 @@ test "damaged settings are replaced, but plain text or a long file is left alone
 }
 
 test "whatever fails, the saved settings are the old ones or the new ones" with scenarios {
-  with_boards(() => {
+  on_machine(() => {
     expect run_command("small.json --settings s").exit_code == 0
 
     // A boot that restores settings doesn't write or sync them. So after a failed sync, a power cut
@@ -331,7 +321,7 @@ test "whatever fails, the saved settings are the old ones or the new ones" with 
 }
 
 test "two boots that save at once leave the settings of one of them" with scenarios {
-  with_boards(() => {
+  on_machine(() => {
     check_concurrent(
       "small.json --settings s --retrain",
       "small.json --settings s --retrain --time-margin 100",
@@ -340,7 +330,7 @@ test "two boots that save at once leave the settings of one of them" with scenar
 }
 
 test "a board with nothing alive has no diagram" with scenarios {
-  with_boards(() => {
+  on_machine(() => {
     write_file("dead.json", small.replace("]\n}", `], "dead_strobes": [0]}`))
     expect run_command("dead.json") == CommandResult {
       exit_code: 1,
@@ -384,7 +374,7 @@ test "the exit code, the report, the saved settings and the board all agree" (
   var rng = random.new(seed)
   board = without_noise(random_board(edit rng, lanes))
   (ps, mv) = (rng.between(0, 330), rng.between(0, 400))
-  with_boards(() => {
+  on_machine(() => {
     write_file("board.json", json.encode(board))
     command = "board.json --settings s --time-margin {ps} --voltage-margin {mv}"
     run = run_command(command)
@@ -417,7 +407,7 @@ test "after a rejected speed, the line below the key names the diagram's least v
   var board = if rng.below(4) == 0 { even_board(lanes) } else { random_board(edit rng, lanes) }
   if rng.below(3) == 0 { board = kill_some(edit rng, board) }
   margins = "--time-margin {rng.between(10, 300)} --voltage-margin {rng.between(30, 200)}"
-  with_boards(() => {
+  on_machine(() => {
     write_file("board.json", json.encode(board))
     write_file("s", saved.encode(Registers { threshold: 0 }))
     stdout = run_command(
@@ -464,7 +454,7 @@ test "if no speed passes, the timing is the board's own, and has no x if voltage
   })
 
   margins = "--time-margin {5 * (taps - rng.below(8))} --voltage-margin {15 * min(steps + 4, 31)}"
-  with_boards(() => {
+  on_machine(() => {
     write_file("board.json", json.encode(board))
     run = run_command("board.json {margins} --seed {seed}")
     expect run.exit_code == 1

@@ -1,8 +1,7 @@
 // Boots boards that have dead or weak wires, through the real main.
-import json
-import server/scenarios { CommandResult, read_file_bytes, run_command, write_file }
+import server/scenarios { CommandResult, read_file_bytes, write_file }
 import ./board { Board, LaneLayout }
-import ./main
+import ./command/machine { boot, on_machine }
 import ./samples { lane_layout }
 
 fn quiet_lane(strobe_mm: F64, wires_mm: [F64; 8], spare_mm: F64) -> LaneLayout {
@@ -22,13 +21,6 @@ fn dead_wire() -> Board { Board { ..healthy(), stuck_low: [5] } }
 
 fn dead_spare() -> Board { Board { ..dead_wire(), dead_spares: [0] } }
 
-fn on_machine(scene: fn()) { scenarios.run(main.main, autostart: false, () => scene()) }
-
-fn boot(board: Board, options: Str = "") -> CommandResult {
-  write_file("board.json", json.encode(board))
-  run_command("board.json --settings s {options}")
-}
-
 // The report's lines, without the diagram or the blank ones.
 fn summary(run: CommandResult) -> List<Text> {
   run.stdout.lines()
@@ -43,35 +35,36 @@ fn summary(run: CommandResult) -> List<Text> {
 
 test "a spare that no repair calls for changes nothing, even if it's dead" with scenarios {
   on_machine(() => {
-    expect boot(Board { ..healthy(), dead_spares: each([], [0, 1]) }) == CommandResult {
-      stdout: """
-        Margins at 6400 MT/s, with the threshold at 415 mV:
-        wire taps      early and late ps, 5 a column       low and high mV, 45 a column
-        DQS0   92
-         DQ0   22  40  ....--======|======--....  40  285  ......----==|==-----..... 345
-         DQ1   13  35  .....-======|======--....  40  225  .......---==|==---....... 255
-         DQ2   17  40  ....--======|======--....  40  270  ......----==|==-----..... 315
-         DQ3    6  35  .....-======|======--....  40  210  ........--==|==--........ 210
-         DQ4   25  40  ....--======|======---...  45  300  ......----==|==------.... 360
-         DQ5   15  40  ....--======|======--....  40  255  .......---==|==----...... 285
-         DQ6   10  35  .....-======|======--....  40  225  .......---==|==---....... 240
-         DQ7   19  40  ....--======|======--....  40  285  ......----==|==-----..... 330
-        DQS1   92
-         DQ8   21  40  ....--======|======---...  45  300  ......----==|==-------... 405
-         DQ9   13  40  ....--======|======---...  45  285  ......----==|==-----..... 345
-         DQ10  23  45  ...---======|======---...  45  300  ......----==|==-------... 420
-         DQ11  15  40  ....--======|======--....  40  300  ......----==|==------.... 390
-         DQ12   8  40  ....--======|======--....  40  270  ......----==|==-----..... 315
-         DQ13  18  40  ....--======|======---...  45  300  ......----==|==------.... 390
-         DQ14  13  40  ....--======|======--....  40  300  ......----==|==------.... 375
-         DQ15  22  40  ....--======|======---...  45  300  ......----==|==-------... 420
-        Key: | chosen  = required  - spare  . fails  x required, but fails  + or more
+    expect boot(Board { ..healthy(), dead_spares: each([], [0, 1]) }, "--settings s")
+      == CommandResult {
+        stdout: """
+          Margins at 6400 MT/s, with the threshold at 415 mV:
+          wire taps      early and late ps, 5 a column       low and high mV, 45 a column
+          DQS0   92
+           DQ0   22  40  ....--======|======--....  40  285  ......----==|==-----..... 345
+           DQ1   13  35  .....-======|======--....  40  225  .......---==|==---....... 255
+           DQ2   17  40  ....--======|======--....  40  270  ......----==|==-----..... 315
+           DQ3    6  35  .....-======|======--....  40  210  ........--==|==--........ 210
+           DQ4   25  40  ....--======|======---...  45  300  ......----==|==------.... 360
+           DQ5   15  40  ....--======|======--....  40  255  .......---==|==----...... 285
+           DQ6   10  35  .....-======|======--....  40  225  .......---==|==---....... 240
+           DQ7   19  40  ....--======|======--....  40  285  ......----==|==-----..... 330
+          DQS1   92
+           DQ8   21  40  ....--======|======---...  45  300  ......----==|==-------... 405
+           DQ9   13  40  ....--======|======---...  45  285  ......----==|==-----..... 345
+           DQ10  23  45  ...---======|======---...  45  300  ......----==|==-------... 420
+           DQ11  15  40  ....--======|======--....  40  300  ......----==|==------.... 390
+           DQ12   8  40  ....--======|======--....  40  270  ......----==|==-----..... 315
+           DQ13  18  40  ....--======|======---...  45  300  ......----==|==------.... 390
+           DQ14  13  40  ....--======|======--....  40  300  ......----==|==------.... 375
+           DQ15  22  40  ....--======|======---...  45  300  ......----==|==-------... 420
+          Key: | chosen  = required  - spare  . fails  x required, but fails  + or more
 
-        Accepted 6400 MT/s after 82 pattern tests.
-        Saved the settings.
+          Accepted 6400 MT/s after 82 pattern tests.
+          Saved the settings.
 
-        """,
-    }
+          """,
+      }
   })
 }
 
@@ -79,16 +72,16 @@ test "a spare that no repair calls for changes nothing, even if it's dead" with 
 test "an empty settings file counts as damaged, and is replaced" with scenarios {
   on_machine(() => {
     write_file("s", "")
-    run = boot(healthy())
-    first = boot(healthy(), "--retrain").stdout
+    run = boot(healthy(), "--settings s")
+    first = boot(healthy(), "--settings s --retrain").stdout
     expect run == CommandResult { stdout: "The saved settings are damaged.\n" + first }
   })
 }
 
 test "a wire that dies is replaced by its lane's spare" with scenarios {
   on_machine(() => {
-    expect boot(healthy()).exit_code == 0
-    expect boot(dead_wire()) == CommandResult {
+    expect boot(healthy(), "--settings s").exit_code == 0
+    expect boot(dead_wire(), "--settings s") == CommandResult {
       stdout: """
         Rejected the saved settings: DQ5 failed at the early margin.
         Dead wire: DQ5 is stuck low.
@@ -126,7 +119,7 @@ test "a wire that dies is replaced by its lane's spare" with scenarios {
 
 test "a dead spare is named, and repairs nothing" with scenarios {
   on_machine(() => {
-    run = boot(dead_spare())
+    run = boot(dead_spare(), "--settings s")
     expect run.exit_code == 1
       and summary(run) == [
         "Dead wire: DQ5 is stuck low.",
@@ -141,7 +134,7 @@ test "a wire or a spare that's alive but out of reach is left where it is" with 
     var board = dead_wire()
     board.lanes[0].spare_mm = 300.0
     board.lanes[1].wires_mm[2] = 300.0
-    run = boot(board)
+    run = boot(board, "--settings s")
     expect run.exit_code == 1
       and summary(run)[..3] == [
         "Dead wire: DQ5 is stuck low.",
@@ -156,8 +149,8 @@ const changed: Str = "Rejected the saved settings: the repairs or the lanes in u
 
 test "a saved repair is checked with nine tests, and its dead wire is named again" with scenarios {
   on_machine(() => {
-    expect boot(dead_wire()).exit_code == 0
-    expect boot(dead_wire()) == CommandResult {
+    expect boot(dead_wire(), "--settings s").exit_code == 0
+    expect boot(dead_wire(), "--settings s") == CommandResult {
       stdout: "{repaired}\nAccepted the saved settings for 6400 MT/s after 9 pattern tests.\n",
     }
   })
@@ -176,24 +169,24 @@ test "a board that's mended, or needs other repairs, is trained afresh" with sce
     Board { ..healthy(), stuck_low: [5, 13] },
   )
   on_machine(() => {
-    first = boot(board, "--retrain")
-    expect boot(dead_wire(), "--retrain").exit_code == 0
-    expect boot(board) == CommandResult { ..first, stdout: changed + first.stdout }
+    first = boot(board, "--settings s --retrain")
+    expect boot(dead_wire(), "--settings s --retrain").exit_code == 0
+    expect boot(board, "--settings s") == CommandResult { ..first, stdout: changed + first.stdout }
   })
 }
 
 test "saved settings with the right repairs still have to pass their check" with scenarios {
   on_machine(() => {
-    expect boot(dead_wire()).exit_code == 0
+    expect boot(dead_wire(), "--settings s").exit_code == 0
 
     var board = dead_wire()
     board.lanes[0].spare_mm = 56.0
-    expect boot(board).stdout
+    expect boot(board, "--settings s").stdout
       .starts_with("Rejected the saved settings: DQ5 failed at the early margin.\n{repaired}\n")
-    expect boot(board).stdout.ends_with("6400 MT/s after 9 pattern tests.\n")
+    expect boot(board, "--settings s").stdout.ends_with("6400 MT/s after 9 pattern tests.\n")
 
     // Two dead wires in another lane call for no new repair.
-    run = boot(Board { ..board, stuck_high: [8, 9] })
+    run = boot(Board { ..board, stuck_high: [8, 9] }, "--settings s")
     expect run.exit_code == 1
     expect summary(run)[0] == "Rejected the saved settings: DQ8-DQ9 failed at the early margin."
   })
@@ -201,8 +194,8 @@ test "saved settings with the right repairs still have to pass their check" with
 
 test "a lane that can't be repaired is switched off, but only while that's allowed" with scenarios {
   on_machine(() => {
-    expect boot(dead_wire()).exit_code == 0
-    expect boot(dead_spare(), "--min-lanes 1") == CommandResult {
+    expect boot(dead_wire(), "--settings s").exit_code == 0
+    expect boot(dead_spare(), "--settings s --min-lanes 1") == CommandResult {
       stdout: """
         Rejected the saved settings: the repairs or the lanes in use have changed.
         Dead wire: DQ5 is stuck low.
@@ -228,7 +221,7 @@ test "a lane that can't be repaired is switched off, but only while that's allow
         """,
     }
 
-    expect boot(dead_spare()) == CommandResult {
+    expect boot(dead_spare(), "--settings s") == CommandResult {
       exit_code: 1,
       stdout: """
         Rejected the saved settings: the repairs or the lanes in use have changed.
@@ -261,7 +254,7 @@ test "a lane that can't be repaired is switched off, but only while that's allow
         """,
     }
 
-    expect boot(dead_spare(), "--min-lanes 1") == CommandResult {
+    expect boot(dead_spare(), "--settings s --min-lanes 1") == CommandResult {
       stdout: """
         Dead wire: DQ5 is stuck low.
         Dead wire: spare SP0.
@@ -272,7 +265,8 @@ test "a lane that can't be repaired is switched off, but only while that's allow
         """,
     }
 
-    expect boot(healthy(), "--min-lanes 1").stdout == changed + boot(healthy(), "--retrain").stdout
+    expect boot(healthy(), "--settings s --min-lanes 1").stdout
+      == changed + boot(healthy(), "--settings s --retrain").stdout
   })
 }
 
@@ -286,8 +280,7 @@ fn four_lanes() -> Board {
 test "one lane is repaired while others are switched off, and a long spare costs speed"
     with scenarios {
   on_machine(() => {
-    write_file("four.json", json.encode(four_lanes()))
-    expect run_command("four.json --min-lanes 2") == CommandResult {
+    expect boot(four_lanes(), "--min-lanes 2") == CommandResult {
       stdout: """
         Dead wire: DQ1 is stuck low.
         Dead wire: DQ6 is stuck high.
@@ -326,8 +319,8 @@ test "one lane is repaired while others are switched off, and a long spare costs
         """,
     }
 
-    expect run_command("four.json --min-lanes 1") == run_command("four.json --min-lanes 2")
-    refused = run_command("four.json --min-lanes 3")
+    expect boot(four_lanes(), "--min-lanes 1") == boot(four_lanes(), "--min-lanes 2")
+    refused = boot(four_lanes(), "--min-lanes 3")
     expect refused.exit_code == 1 and not refused.stdout.contains("Switched off")
     expect refused.stdout.contains("\n DQ0 ") and refused.stdout.contains("\n DQ18 ")
   })
@@ -337,7 +330,7 @@ test "a lane isn't switched off for a wire that's alive but out of reach" with s
   on_machine(() => {
     var board = four_lanes()
     board.lanes[3].wires_mm[0] = 300.0
-    run = boot(board, "--min-lanes 1")
+    run = boot(board, "--settings s --min-lanes 1")
     expect run.exit_code == 1 and run.stdout.count("Switched off") == 2
     expect summary(run).filter(line => line.starts_with("Alive"))
       == ["Alive, but no passing region was found: DQ24."]
@@ -347,10 +340,10 @@ test "a lane isn't switched off for a wire that's alive but out of reach" with s
 test "the fewest lanes has to be from one to the number fitted" with scenarios {
   on_machine(() => {
     write_file("s", "damaged".bytes + [0])
-    run = boot(healthy(), "--min-lanes {each("3", "9", "0", "-1", "1.5", "all")}")
+    run = boot(healthy(), "--settings s --min-lanes {each("3", "9", "0", "-1", "1.5", "all")}")
     expect run.exit_code == 2 and run.stdout == "" and run.stderr.contains("min-lanes")
     expect read_file_bytes("s") == "damaged".bytes + [0]
-    expect boot(healthy(), "--min-lanes 2").exit_code == 0
+    expect boot(healthy(), "--settings s --min-lanes 2").exit_code == 0
   })
 }
 
@@ -362,17 +355,12 @@ fn weak_wire() -> Board {
   board
 }
 
-fn boot_unsaved(board: Board, options: Str = "") -> CommandResult {
-  write_file("board.json", json.encode(board))
-  run_command("board.json {options}")
-}
-
 test "a swap shares its two tests with a repair, and is reported after it" with scenarios {
   var board = weak_wire()
   board.lanes.push(quiet_lane(63.0, [66.0, 58.0, 61.0, 70.0, 64.0, 59.0, 67.0, 62.5], 65.0))
   board = Board { ..board, stuck_high: [18], dead_strobes: [1] }
   on_machine(() => {
-    expect boot_unsaved(board, "--swap 3 --min-lanes 2") == CommandResult {
+    expect boot(board, "--swap 3 --min-lanes 2") == CommandResult {
       stdout: """
         Dead wire: DQ18 is stuck high.
         Dead wire: strobe DQS1, so DQ8-DQ15 can't be tested.
@@ -415,7 +403,7 @@ test "a swap is made even if it slows the board" with scenarios {
   board.lanes[0].spare_mm = none
   board.lanes[1].spare_mm = 90.0
   on_machine(() => {
-    expect boot_unsaved(board, "--swap 15") == CommandResult {
+    expect boot(board, "--swap 15") == CommandResult {
       stdout: """
         Swapped: DQ15 runs on spare SP1.
         Rejected 6400 MT/s: no setting was found at which every wire has the margin.
@@ -459,25 +447,25 @@ test "a swap needs a wire that's on the board, in a lane with a spare" with scen
   (wire, stderr) = each((8, no_spare), (15, no_spare), (16, no_wire), (64, no_wire), (-1, no_wire))
   on_machine(() => {
     write_file("s", "damaged".bytes + [0])
-    expect boot(weak_wire(), "--swap {wire}") == CommandResult { exit_code: 2, stderr }
+    expect boot(weak_wire(), "--settings s --swap {wire}") == CommandResult { exit_code: 2, stderr }
     expect read_file_bytes("s") == "damaged".bytes + [0]
   })
 }
 
 test "a swap takes one wire, by number" with scenarios {
   on_machine(() => {
-    run = boot(healthy(), "--swap {each("", "DQ3", "1.5", "3,11")}")
+    run = boot(healthy(), "--settings s --swap {each("", "DQ3", "1.5", "3,11")}")
     expect run.exit_code == 2 and run.stdout == "" and run.stderr.contains("--swap")
 
     // As with any option that's repeated, the last one counts.
-    expect boot_unsaved(healthy(), "--swap 3 --swap 11") == boot_unsaved(healthy(), "--swap 11")
+    expect boot(healthy(), "--swap 3 --swap 11") == boot(healthy(), "--swap 11")
   })
 }
 
 test "a swap onto a dead spare names it, and leaves the wire where it is" with scenarios {
   on_machine(() => {
-    run = boot_unsaved(Board { ..weak_wire(), dead_spares: [0] }, "--swap 3 --min-lanes 1")
-    as_built = boot_unsaved(weak_wire()).stdout.replace("after 144", "after 146")
+    run = boot(Board { ..weak_wire(), dead_spares: [0] }, "--swap 3 --min-lanes 1")
+    as_built = boot(weak_wire()).stdout.replace("after 144", "after 146")
     expect run == CommandResult { stdout: "Dead wire: spare SP0.\n{as_built}" }
   })
 }
@@ -492,9 +480,7 @@ test "a swap changes nothing in a lane with a dead wire or strobe" with scenario
     Board { ..weak_wire(), dead_strobes: [0] },
   )
   lanes = "--min-lanes {each(1, 2)}"
-  on_machine(() => {
-    expect boot_unsaved(board, "--swap 3 {lanes}") == boot_unsaved(board, lanes)
-  })
+  on_machine(() => { expect boot(board, "--swap 3 {lanes}") == boot(board, lanes) })
 }
 
 const swapped: Str = "Swapped: DQ3 runs on spare SP0.\n"
@@ -534,8 +520,8 @@ test "a swap is saved, and lasts only as long as it's asked for" with scenarios 
 
     """
   on_machine(() => {
-    expect boot(weak_wire()) == CommandResult { stdout: as_built }
-    expect boot(weak_wire(), "--swap 3") == CommandResult {
+    expect boot(weak_wire(), "--settings s") == CommandResult { stdout: as_built }
+    expect boot(weak_wire(), "--settings s --swap 3") == CommandResult {
       stdout: """
         Rejected the saved settings: the repairs or the lanes in use have changed.
         Swapped: DQ3 runs on spare SP0.
@@ -568,8 +554,8 @@ test "a swap is saved, and lasts only as long as it's asked for" with scenarios 
         """,
     }
 
-    expect boot(weak_wire(), "--swap 3") == CommandResult { stdout: swapped + checked }
-    expect boot(weak_wire()) == CommandResult { stdout: changed + as_built }
+    expect boot(weak_wire(), "--settings s --swap 3") == CommandResult { stdout: swapped + checked }
+    expect boot(weak_wire(), "--settings s") == CommandResult { stdout: changed + as_built }
   })
 }
 
@@ -582,9 +568,9 @@ test "a swap that's changed, or can no longer be made, is trained afresh" with s
     (Board { ..healthy(), dead_spares: [0] }, "--swap 3"),
   )
   on_machine(() => {
-    first = boot(board, "{swap} --retrain")
-    expect boot(healthy(), "--swap 3 --retrain").exit_code == 0
-    expect boot(board, swap) == CommandResult { stdout: changed + first.stdout }
+    first = boot(board, "--settings s {swap} --retrain")
+    expect boot(healthy(), "--settings s --swap 3 --retrain").exit_code == 0
+    expect boot(board, "--settings s {swap}") == CommandResult { stdout: changed + first.stdout }
   })
 }
 
@@ -592,8 +578,8 @@ test "a saved swap still has to pass its check" with scenarios {
   var board = weak_wire()
   board.lanes[0].spare_mm = 56.0
   on_machine(() => {
-    expect boot(weak_wire(), "--swap 3").exit_code == 0
-    expect boot(board, "--swap 3").stdout
+    expect boot(weak_wire(), "--settings s --swap 3").exit_code == 0
+    expect boot(board, "--settings s --swap 3").stdout
       .starts_with("Rejected the saved settings: DQ3 failed at the early margin.\n{swapped}\n")
   })
 }
@@ -601,18 +587,22 @@ test "a saved swap still has to pass its check" with scenarios {
 test "a swapped wire that dies is named, and stays on its spare once it's mended only if asked"
     with scenarios {
   on_machine(() => {
-    expect boot(healthy(), "--swap 5").exit_code == 0
-    expect boot(dead_wire(), each("", "--swap 5")) == CommandResult { stdout: repaired + checked }
-    expect boot(healthy(), "--swap 5").stdout == "Swapped: DQ5 runs on spare SP0.\n{checked}"
-    expect boot(healthy()).stdout == changed + boot(healthy(), "--retrain").stdout
+    expect boot(healthy(), "--settings s --swap 5").exit_code == 0
+    expect boot(dead_wire(), each("--settings s", "--settings s --swap 5"))
+      == CommandResult { stdout: repaired + checked }
+    expect boot(healthy(), "--settings s --swap 5").stdout
+      == "Swapped: DQ5 runs on spare SP0.\n{checked}"
+    expect boot(healthy(), "--settings s").stdout
+      == changed + boot(healthy(), "--settings s --retrain").stdout
   })
 }
 
 test "a swap onto a dead spare keeps the saved settings, and names the spare again" with scenarios {
   board = Board { ..healthy(), dead_spares: [0] }
   on_machine(() => {
-    expect boot(board, each("", "--swap 3")).exit_code == 0
-    expect boot(board, "--swap 3") == CommandResult { stdout: "Dead wire: spare SP0.\n{checked}" }
+    expect boot(board, each("--settings s", "--settings s --swap 3")).exit_code == 0
+    expect boot(board, "--settings s --swap 3")
+      == CommandResult { stdout: "Dead wire: spare SP0.\n{checked}" }
   })
 }
 
@@ -626,7 +616,7 @@ test "the report points to the weak wire, though a rejected speed blames another
   }
 
   on_machine(() => {
-    expect boot_unsaved(board) == CommandResult {
+    expect boot(board) == CommandResult {
       stdout: """
         Rejected 6400 MT/s: no setting was found at which every wire has the margin.
         Rejected 5600 MT/s: no setting was found at which every wire has the margin.
@@ -664,7 +654,7 @@ test "the report points to the weak wire, though a rejected speed blames another
 
 test "the weakest wire is named when a swap has given way to a dead wire" with scenarios {
   on_machine(() => {
-    expect boot_unsaved(Board { ..weak_wire(), stuck_low: [5] }, "--swap 3") == CommandResult {
+    expect boot(Board { ..weak_wire(), stuck_low: [5] }, "--swap 3") == CommandResult {
       stdout: """
         Dead wire: DQ5 is stuck low.
         Repaired: DQ5 runs on spare SP0.
@@ -705,7 +695,7 @@ test "the weakest wire is named when a swap has given way to a dead wire" with s
 test "a board that fails for voltage is drawn with the timing that it has" with scenarios {
   board = Board { lanes: [quiet_lane(200.0, [200.0; 8], 200.0)] }
   on_machine(() => {
-    expect boot_unsaved(board, "--time-margin 260") == CommandResult {
+    expect boot(board, "--time-margin 260") == CommandResult {
       stdout: """
         Rejected 6400 MT/s: no setting was found at which every wire has the margin.
         Rejected 5600 MT/s: no setting was found at which every wire has the margin.
@@ -733,7 +723,7 @@ test "a board that fails for voltage is drawn with the timing that it has" with 
         """,
     }
 
-    expect boot_unsaved(board, "--time-margin 260 --voltage-margin 400") == CommandResult {
+    expect boot(board, "--time-margin 260 --voltage-margin 400") == CommandResult {
       exit_code: 1,
       stdout: """
         Rejected 6400 MT/s: no setting was found at which every wire has the margin.

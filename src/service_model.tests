@@ -1,13 +1,12 @@
 // Boots drawn boards one after another, with one settings file, and compares each boot with what
 // the rules for spares, swaps and lanes call for. The model looks only at the board's description
 // and the options.
-import json
 import random
 import firmware/margin { Margin }
 import firmware/wires { LaneCount }
-import server/scenarios { CommandResult, read_file_bytes, run_command, write_file }
+import server/scenarios { CommandResult, read_file_bytes }
 import ./board { Board }
-import ./main
+import ./command/machine { boot, on_machine }
 import ./oracle
 import ./samples { dead_lines, random_board, skewed_board, without_noise }
 import ./saved
@@ -107,11 +106,6 @@ fn swap_option(swap: Int?) -> Text {
   if swap is some(wire) { "--swap {wire}" } else { "" }
 }
 
-fn boot(board: Board, options: Str) -> CommandResult {
-  write_file("board.json", json.encode(board))
-  run_command("board.json {options}")
-}
-
 fn expect_report(run: CommandResult, board: Board, plan: Plan) {
   lines = run.stdout.lines()
   named = lines.filter(
@@ -169,7 +163,7 @@ test "boot after boot, as wires die, are mended and are swapped, the rules are f
   var board = skewed_board(edit rng, lanes)
   if not is_noisy { board = without_noise(board) }
   healthy = copy board
-  scenarios.run(main.main, autostart: false, () => {
+  on_machine(() => {
     var on_file: Plan? = none, swap: Int? = none
     for n in 0..5 {
       if rng.below(2) == 0 { board = with_spares_and_faults(edit rng, healthy) }
@@ -234,7 +228,7 @@ test "training goes as if each spare were its wire, whatever the lanes that are 
   }
 
   options = "--time-margin {rng.between(10, 100)} --voltage-margin {rng.between(30, 300)}"
-  scenarios.run(main.main, autostart: false, () => {
+  on_machine(() => {
     expect training_of(board, min_lanes, swap, options)
       == training_of(rebuilt, min_lanes, none, options)
   })
