@@ -2,9 +2,9 @@
 pub module
 
 import ./diagnosis { Diagnosis, Fallbacks, diagnose }
+import ./failures { SavedFailure }
 import ./margin { Margin, Shortfall, check_margins, never_failed, passed_with_margin }
 import ./phy { Phy, Registers, latch, probe }
-import ./refusal { Refusal }
 import ./training { Training, train }
 import ./tuning { was_confirmed }
 import ./wires { WireSet, has, whole_lane, whole_lanes }
@@ -163,8 +163,8 @@ pub fn boot(saved: Registers?, bus: WireSet, fallbacks: Fallbacks, margin: Margi
   // A wire that failed the saved settings' check isn't given the same sample point again.
   claim if result is :trained(_, some(:short(:failed(point, failed))))
       and result.settings() is some(settings) {
-    saved is some(refused)
-      and Refusal { settings: refused, point, wires: failed }.is_heeded_by(
+    saved is some(checked)
+      and SavedFailure { settings: checked, margin, point, wires: failed }.is_heeded_by(
         settings,
         settings.wiring.in_use(bus),
       )
@@ -185,13 +185,13 @@ pub fn boot(saved: Registers?, bus: WireSet, fallbacks: Fallbacks, margin: Margi
   is_as_built = settings.wiring == Wiring {} and fallbacks.swap is none
   known = if is_as_built { none } else { some(diagnose(bus, fallbacks)) }
   check_saved(settings, known, bus, margin) catch stale {
-    refusal = if stale is :short(:failed(point, failed)) {
-      some(Refusal { settings, point, wires: failed })
+    saved_failure = if stale is :short(:failed(point, failed)) {
+      some(SavedFailure { settings, margin, point, wires: failed })
     } else {
       none
     }
 
-    return :trained(train(bus, known else diagnose(bus, fallbacks), margin, refusal), stale)
+    return :trained(train(bus, known else diagnose(bus, fallbacks), margin, saved_failure), stale)
   }
 
   :restored(settings, known)

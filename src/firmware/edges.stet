@@ -51,6 +51,8 @@ pub fn Window.below(self, point: Int) -> Window? {
 }
 
 // Cuts off a point that failed, and all that's beyond it as seen from the points that `passed`.
+// `check_history` would only turn down a margin that took the point in. This also centers the wire
+// away from it, and keeps it out of the diagram's figures.
 pub fn Window.cut(edit self, failure: Int, passed: Window) {
   if @low <= failure < passed.low { @low = failure + 1 }
   if passed.high < failure <= @high { @high = failure - 1 }

@@ -2,10 +2,9 @@
 pub module
 
 import ./diagnosis { Diagnosis }
-import ./failures { FailureLog, Failures }
+import ./failures { FailureLog, Failures, SavedFailure }
 import ./margin { Margin, passed_with_margin }
 import ./phy { Phy, Speed, latch }
-import ./refusal { Refusal }
 import ./tuning { Rejection, Survey, Timing, Tuning, survey, tune, was_confirmed }
 import ./wires { WireSet }
 
@@ -29,7 +28,7 @@ pub fn train(
   bus: WireSet,
   diagnosis: Diagnosis,
   margin: Margin,
-  refusal: Refusal? = none,
+  saved_failure: SavedFailure? = none,
 ) -> Training uses Phy {
   spec used = diagnosis.wiring.in_use(bus)
   claim if result.outcome is :accepted(tuning) { passed_with_margin(tuning.settings, used, margin) }
@@ -38,8 +37,8 @@ pub fn train(
     last latch(loaded) returned _ and loaded == tuning.settings
   }
 
-  claim if result.outcome is :accepted(tuning) and refusal is some(refused) {
-    refused.is_heeded_by(tuning.settings, used)
+  claim if result.outcome is :accepted(tuning) and saved_failure is some(failure) {
+    failure.is_heeded_by(tuning.settings, used)
   }
 
   // The report says that the other wires pass, though the speed can't be accepted.
@@ -85,7 +84,7 @@ pub fn train(
     var log = if speed == known.settings.speed { copy survey_log } else { FailureLog(in_use) }
     var timed: Timing? = none
     tuning = with Phy, Failures = edit log {
-      tune(known, speed, margin, edit timed, refusal)
+      tune(known, speed, margin, edit timed, saved_failure)
     } catch rejection {
       training.outcome = :no_speed(timed)
       training.rejections[Int(speed)] = rejection

@@ -6,13 +6,12 @@ part measurements, reach, second_look, surveys
 import ./align { align, short_of_margin }
 import ./coarse
 import ./edges { VoltageWindow, Window, Windows }
-import ./failures { Failures, check_history }
+import ./failures { Failures, SavedFailure, check_history }
 import ./margin {
   Margin, Point, Shortfall, Taps, check_margins, failures_at, max_taps, never_failed,
   passed_with_margin,
 }
 import ./phy { Phase, Registers, Speed, Threshold, max_phase, min_phase, probe }
-import ./refusal { Refusal }
 import ./wires { WireSet, has, lane_of, max_wires, only }
 import ./wiring { Wiring }
 
@@ -77,10 +76,10 @@ fn accept(
   settings: Registers,
   wires: WireSet,
   margin: Margin,
-  refusal: Refusal?,
+  saved_failure: SavedFailure?,
   timing: Windows?,
 ) -> Tuning fails Shortfall {
-  if refusal is some(refused) { refused.check(settings, wires, margin) }
+  if saved_failure is some(failure) { failure.check(settings, wires) }
   passing = confirm(settings, wires, margin)
 
   // Only now is it worth the tests to find each wire's own voltage edges.
@@ -106,7 +105,7 @@ fn settle(
   start: Registers,
   wires: WireSet,
   margin: Margin,
-  refusal: Refusal?,
+  saved_failure: SavedFailure?,
   edit this: Try,
   earlier: Try = Try {},
 ) -> Tuning {
@@ -139,7 +138,7 @@ fn settle(
 
     settings = measured.center(start.speed, start.wiring, wires, margin)
     if earlier.refused.has(settings) { fail Rejection.no_shared_threshold }
-    return accept(settings, wires, margin, refusal, timing) catch shortfall {
+    return accept(settings, wires, margin, saved_failure, timing) catch shortfall {
       this.refused[corrections] = settings
       if corrections >= max_corrections { fail Rejection.failed_check(shortfall) }
       measured = measured.without(settings, wires, margin, shortfall)
@@ -157,14 +156,14 @@ pub fn tune(
   speed: Speed,
   margin: Margin,
   edit timed: Timing?,
-  refusal: Refusal? = none,
+  saved_failure: SavedFailure? = none,
 ) -> Tuning fails Rejection uses phy.Phy, Failures {
   claim if succeeds { passed_with_margin(result.settings, known.wires, margin) }
   claim if succeeds { was_confirmed(result.settings, known.wires, margin) }
   claim if succeeds { result.settings.speed == speed }
   claim if succeeds { result.settings.wiring == known.settings.wiring }
-  claim if succeeds and refusal is some(refused) {
-    refused.is_heeded_by(result.settings, known.wires)
+  claim if succeeds and saved_failure is some(failure) {
+    failure.is_heeded_by(result.settings, known.wires)
   }
 
   // After the last test, the accepted margin is held against every failure in the log.
@@ -195,12 +194,14 @@ pub fn tune(
     start,
     wires,
     margin,
-    refusal,
+    saved_failure,
     edit first,
   ) catch rejection {
     // Unless a second look saves the speed, it's the first try that's reported.
     timed = first.timed
     measured = look_again(known, start, thresholds, first, margin) else fail rejection
-    settle(measured, start, wires, margin, refusal, edit second, first) catch _ { fail rejection }
+    settle(measured, start, wires, margin, saved_failure, edit second, first) catch _ {
+      fail rejection
+    }
   }
 }
