@@ -1,6 +1,6 @@
 // Lines up the wires that share a strobe, so that each is sampled in the middle of its window.
 import ./edges { Window, Windows }
-import ./margin { Taps }
+import ./margin { Taps, max_taps }
 import ./phy {
   Phase, Registers, StrobeDelay, max_phase, max_strobe_delay, max_wire_delay, min_phase,
 }
@@ -135,4 +135,15 @@ pub fn short_of_margin(
   }
 
   short & wires
+}
+
+// Returns the wires that are short of the margin, or of `spare` more taps, once they're aligned.
+pub fn short_when_aligned(
+  wires: WireSet,
+  windows: Windows,
+  margin: Taps,
+  spare: Taps = 0,
+) -> WireSet {
+  aligned = align(Registers {}, wires, windows, margin)
+  short_of_margin(aligned, wires, windows, min(margin + spare, max_taps))
 }

@@ -4,7 +4,7 @@
 // learn from every test. A bus of 64 wires then needs hardly more tests than one wire does.
 pub module
 
-import ./margin { Taps }
+import ./margin { Steps, Taps }
 import ./phy {
   Phase, Registers, StrobeDelay, Threshold, max_phase, max_strobe_delay, max_threshold,
   max_wire_delay, min_phase, probe,
@@ -20,6 +20,11 @@ pub type Windows = [Window; max_wires]
 pub type VoltageWindow = Window where 0 <= it.low <= max_threshold and 0 <= it.high <= max_threshold
 
 pub const every_phase: Windows = [Window { low: min_phase, high: max_phase }; max_wires]
+
+// The thresholds that a voltage margin takes in. They may run off the end of the register.
+pub fn thresholds_around(threshold: Threshold, steps: Steps) -> Window {
+  Window { low: threshold - steps, high: threshold + steps }
+}
 
 pub fn Window.overlap(self, other: Window) -> Window {
   Window { low: max(@low, other.low), high: min(@high, other.high) }

@@ -1,6 +1,10 @@
 // Measures the eyes at one speed, and narrows the measurements each time that a check fails.
 part of tuning
 
+// How many thresholds on each side of the middle one stay open to a correction, if a wire was off
+// center. It's a compromise from trials on skewed lanes: some lose a speed with 0, and some with 8.
+const off_center_steps = 4
+
 // What has been measured at one speed. The threshold is yet to be chosen.
 data Measurements {
   thresholds: VoltageWindow,
@@ -82,7 +86,10 @@ fn measure_within(
   // A wire was off center, since its eye is cut off or its lane is skewed, and that narrows the
   // shared window. It may be moved later, so the window isn't trusted to rule out the thresholds
   // nearest its middle.
-  reach = min(margin.steps + 4, min(settings.threshold, phy.max_threshold - settings.threshold))
+  reach = min(
+    margin.steps + off_center_steps,
+    min(settings.threshold, phy.max_threshold - settings.threshold),
+  )
   low = min(thresholds.low, settings.threshold - reach)
   high = max(thresholds.high, settings.threshold + reach)
   Measurements { thresholds: Window { low, high }, timing }
@@ -99,10 +106,10 @@ fn measure_beside(
   if 2 * margin.taps > start.speed.bit_taps() { return none }
 
   for threshold in [thresholds.middle() + 1, thresholds.middle() - 1] {
-    (low, high) = (threshold - margin.steps, threshold + margin.steps)
     if not (thresholds.low <= threshold <= thresholds.high) { continue }
-    if low < 0 or high > phy.max_threshold { continue }
-    measured = measure_within(start, Window { low, high }, wires, margin) catch _ { continue }
+    around = thresholds_around(threshold, margin.steps)
+    if around.low < 0 or around.high > phy.max_threshold { continue }
+    measured = measure_within(start, around, wires, margin) catch _ { continue }
     if measured.fits(wires, margin) { return measured }
   }
 
@@ -153,8 +160,7 @@ fn Measurements.usable_windows(self, margin: Margin) -> Windows {
 
 // Whether some delays give every wire the margin, as far as is known.
 fn Measurements.fits(self, wires: WireSet, margin: Margin) -> Bool {
-  usable = @usable_windows(margin)
-  short_of_margin(align(Registers {}, wires, usable, margin.taps), wires, usable, margin.taps) == 0
+  short_when_aligned(wires, @usable_windows(margin), margin.taps) == 0
 }
 
 fn Measurements.center(

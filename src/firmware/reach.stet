@@ -15,8 +15,7 @@ fn are_wide_enough(timing: Windows, wires: WireSet, margin: Margin) -> Bool {
 
 // Returns the wires that have no tap to spare. In a skewed lane, those are at both of its ends.
 fn tight_wires(timing: Windows, wires: WireSet, margin: Margin) -> WireSet {
-  aligned = align(Registers {}, wires, timing, margin.taps)
-  short_of_margin(aligned, wires, timing, min(margin.taps + 1, max_taps))
+  short_when_aligned(wires, timing, margin.taps, spare: 1)
 }
 
 // An eye is widest at its own middle threshold. The lossiest wire has the lowest one, and has the
@@ -68,7 +67,7 @@ fn measure_further_out(
 
     lossiest = lossiest_window(edges.voltage_windows(start, tight, thresholds), tight)
     threshold = try step_toward(lossiest.middle(), threshold, edit untried)
-    around = Window { low: threshold - margin.steps, high: threshold + margin.steps }
+    around = thresholds_around(threshold, margin.steps)
     measured = measure_within(start, around, wires, margin) catch rejection {
       :too_narrow(short) = rejection else return none
       tight = short

@@ -10,6 +10,10 @@ const ordinary_loss = 20
 // An edge is trusted once it has passed this many tests running.
 const firm_passes = 10
 
+// The doubt that it takes to look again at a try that was a tap short of the margin: one tap to
+// make that up, and one to spare.
+const one_tap_short = 2
+
 // Returns how many taps or steps of margin a try may have missed. Both blur and a poor threshold
 // narrow an eye, so this grows with what the narrowest one lost in the survey.
 fn Survey.doubt(self) -> Size {
@@ -20,6 +24,8 @@ fn Survey.doubt(self) -> Size {
     }
   }
 
+  // Each of the two edges bears half of the loss. As a rule of thumb, half of that is really gone,
+  // and the other half is blur, anywhere in which a bisection may have stopped.
   (loss - ordinary_loss) / 4
 }
 
@@ -32,8 +38,7 @@ fn is_skew_held_down(known: Survey, start: Registers, thresholds: VoltageWindow)
 
 // Whether these windows would have a tap to spare, if they had `doubt` more on each side.
 fn may_have_room(timing: Windows, wires: WireSet, margin: Margin, doubt: Size) -> Bool {
-  taps = (margin.taps + 1 - doubt).clamp(0, max_taps)
-  short_of_margin(align(Registers {}, wires, timing, taps), wires, timing, taps) == 0
+  short_when_aligned(wires, timing, (margin.taps + 1 - doubt).clamp(0, max_taps)) == 0
 }
 
 // Tests both ends of a timing margin, and cuts what fails from the windows. Returns whether it all
@@ -121,8 +126,7 @@ fn find_room(
 
     tight = tight_wires(timing, wires, margin)
     if tight == 0 {
-      around = Window { low: threshold - margin.steps, high: threshold + margin.steps }
-      return Measurements { thresholds: around, timing }
+      return Measurements { thresholds: thresholds_around(threshold, margin.steps), timing }
     }
 
     // A step can be worth several taps, so a middle that's half a step away is worth a try too.
@@ -152,7 +156,7 @@ fn look_again(
 
   // A skewed lane that only seemed to fit was never tried at the thresholds that suit it.
   if first.refused[0] is not none and is_skew_held_down(known, start, thresholds) {
-    doubt = max(doubt, 2)
+    doubt = max(doubt, one_tap_short)
   }
 
   if 2 * (margin.taps + 1) > start.speed.bit_taps() { return none }
@@ -162,7 +166,7 @@ fn look_again(
   is_near = if first.timed is some(timed) {
     may_have_room(timed.windows, wires, margin, doubt)
   } else {
-    doubt >= 2
+    doubt >= one_tap_short
   }
 
   if not is_near { return none }

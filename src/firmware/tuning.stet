@@ -3,9 +3,9 @@ pub module
 
 part measurements, reach, second_look, surveys
 
-import ./align { align, short_of_margin }
+import ./align { align, short_of_margin, short_when_aligned }
 import ./coarse
-import ./edges { VoltageWindow, Window, Windows }
+import ./edges { VoltageWindow, Window, Windows, thresholds_around }
 import ./failures { Failures, SavedFailure, check_history }
 import ./margin {
   Margin, Point, Shortfall, Taps, check_margins, failures_at, max_taps, never_failed,
@@ -60,7 +60,7 @@ fn confirm(settings: Registers, wires: WireSet, margin: Margin) -> VoltageWindow
   claim if fails :failed(_, failed) { failed & wires != 0 }
 
   for _ in 0..confirmations { check_margins(settings, wires, margin) }
-  Window { low: settings.threshold - margin.steps, high: settings.threshold + margin.steps }
+  thresholds_around(settings.threshold, margin.steps)
 }
 
 // Whether these settings passed the check three times running, as `confirm` claims.
