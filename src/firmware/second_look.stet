@@ -94,8 +94,8 @@ fn firm_thresholds(
   window
 }
 
-// Bisects the thresholds that have the voltage margin, for one whose firm timing has a tap to
-// spare. `timing` is what was found with `settings`.
+// Looks for a threshold whose firm timing has a tap to spare. `timing` is what was found with
+// `settings`.
 fn find_room(
   take settings: Registers,
   take timing: Windows,
@@ -105,19 +105,8 @@ fn find_room(
   blurred = edges.shared_voltage_window(settings, wires)
   if blurred.high - blurred.low <= 2 * margin.steps { return none }
 
-  // The middle is tried even if the firm window is too low, since a wire may still be off center.
   thresholds = firm_thresholds(settings, wires, blurred)
-  var threshold = thresholds.middle().clamp(margin.steps, phy.max_threshold - margin.steps)
-  var untried = Window {
-    low: min(thresholds.low + margin.steps, threshold),
-    high: max(thresholds.high - margin.steps, threshold),
-  }
-
-  loop {
-    invariant margin.steps <= untried.low <= threshold <= untried.high
-    invariant untried.high <= phy.max_threshold - margin.steps
-    decreases untried.high - untried.low
-
+  search_thresholds(thresholds, margin, tries_both_middles: true, threshold => {
     if threshold != settings.threshold {
       settings.threshold = threshold
       timing = firm_timing(settings, wires)
@@ -125,20 +114,9 @@ fn find_room(
     }
 
     tight = tight_wires(timing, wires, margin)
-    if tight == 0 {
-      return Measurements { thresholds: thresholds_around(threshold, margin.steps), timing }
-    }
-
-    // A step can be worth several taps, so a middle that's half a step away is worth a try too.
-    lossiest = lossiest_window(edges.voltage_windows(settings, tight, thresholds), tight)
-    best = if lossiest.middle() == threshold {
-      (lossiest.low + lossiest.high).ceil_div(2)
-    } else {
-      lossiest.middle()
-    }
-
-    threshold = try step_toward(best, threshold, edit untried)
-  }
+    if tight != 0 { return :tight(settings, tight) }
+    :room(Measurements { thresholds: thresholds_around(threshold, margin.steps), timing })
+  })
 }
 
 // Returns new measurements for a speed that was rejected, if they give it room. It runs no test
