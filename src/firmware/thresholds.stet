@@ -8,6 +8,12 @@ type Trial =
   | tight(settings: Registers, wires: WireSet)  // These wires need more room, with these delays.
   | hopeless
 
+// Returns the thresholds at which all the wires pass with the delays of `start`.
+fn shared_thresholds(start: Registers, wires: WireSet, margin: Margin) -> VoltageWindow {
+  passing = coarse.find_threshold(start, wires, margin) else fail Rejection.no_shared_threshold
+  edges.shared_voltage_window(Registers { ..start, threshold: passing }, wires)
+}
+
 // Returns the wires that have no tap to spare. In a skewed lane, those are at both of its ends.
 fn tight_wires(timing: Windows, wires: WireSet, margin: Margin) -> WireSet {
   short_when_aligned(wires, timing, margin.taps, spare: 1)
@@ -81,6 +87,27 @@ fn search_thresholds(
   }
 }
 
+// Returns measurements a step from the middle threshold, if the wires have the timing margin there.
+fn measure_beside(
+  start: Registers,
+  thresholds: VoltageWindow,
+  wires: WireSet,
+  margin: Margin,
+) -> Measurements? {
+  // No threshold makes an eye wider than a bit.
+  if 2 * margin.taps > start.speed.bit_taps() { return none }
+
+  for threshold in [thresholds.middle() + 1, thresholds.middle() - 1] {
+    if not (thresholds.low <= threshold <= thresholds.high) { continue }
+    around = thresholds_around(threshold, margin.steps)
+    if around.low < 0 or around.high > phy.max_threshold { continue }
+    measured = measure_within(start, around, wires, margin) catch _ { continue }
+    if measured.fits(wires, margin) { return measured }
+  }
+
+  none
+}
+
 // Whether every eye is, or may be, as wide as the margin.
 fn are_wide_enough(timing: Windows, wires: WireSet, margin: Margin) -> Bool {
   for wire, window in timing {
@@ -114,4 +141,30 @@ fn measure_further_out(
     if measured.fits(wires, margin) { return :room(measured) }
     :tight(start, tight_wires(measured.timing, wires, margin))
   })
+}
+
+// The threshold comes first, since an eye is widest at its middle. But the narrowest eye's middle
+// needn't be that of the shared window, so a near miss is worth another look.
+fn measure(
+  start: Registers,
+  thresholds: VoltageWindow,
+  wires: WireSet,
+  margin: Margin,
+) -> Measurements {
+  // A step is worth a tap only in an eye that's low for its width, as a lossy wire's is. It has to
+  // be worth twice that to a wire that's short on both sides.
+  height = thresholds.high - thresholds.low
+  measured = measure_within(start, thresholds, wires, margin) catch rejection {
+    if not (2 * margin.steps <= height <= margin.taps + 1) { fail rejection }
+    return measure_beside(start, thresholds, wires, margin) else fail rejection
+  }
+
+  if measured.fits(wires, margin) { return measured }
+
+  is_near_miss = measured.fits(wires, Margin { ..margin, taps: max(margin.taps - 1, 0) })
+  if is_near_miss and height <= 2 * (margin.taps + 1) {
+    if measure_beside(start, thresholds, wires, margin) is some(beside) { return beside }
+  }
+
+  measure_further_out(start, thresholds, measured.timing, wires, margin) else measured
 }

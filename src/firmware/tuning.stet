@@ -1,7 +1,7 @@
 // Finds the best settings for one speed, or the reason that there are none.
 pub module
 
-part measurements, second_look, surveys, thresholds
+part corrections, measurements, second_look, surveys, thresholds
 
 import ./align { align, short_of_margin, short_when_aligned }
 import ./coarse
