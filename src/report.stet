@@ -7,7 +7,7 @@ import firmware/edges { Windows }
 import firmware/margin { Margin, Point, Shortfall }
 import firmware/phy { Registers, Speed }
 import firmware/training { Training }
-import firmware/tuning { Rejection }
+import firmware/tuning { BestFit, Reason }
 import firmware/wires {
   Wire, WireSet, has, lane_of, max_lanes, max_wires, only, whole_lane, whole_lanes,
 }
@@ -113,10 +113,10 @@ fn stale_text(stale: Stale) -> Text {
   }
 }
 
-fn rejection_text(rejection: Rejection) -> Text {
-  match rejection {
+fn reason_text(reason: Reason) -> Text {
+  match reason {
     :no_eye(unseen) => "no passing region was found for {wire_names(unseen)}"
-    :no_shared_threshold => "no setting was found at which every wire has the margin"
+    :no_setting => "no setting was found at which every wire has the margin"
     :too_narrow(short) => "too little timing margin on {wire_names(short)}"
     :failed_check(shortfall) => shortfall_text(shortfall)
   }
@@ -142,7 +142,7 @@ fn findings(training: Training, bus: WireSet) -> List<Text> {
 
   for speed in reverse Speed.all {
     if training.rejections[Int(speed)] is some(rejection) {
-      lines.push("Rejected {speed_name(speed)}: {rejection_text(rejection)}.")
+      lines.push("Rejected {speed_name(speed)}: {reason_text(rejection.reason)}.")
     }
   }
 
@@ -176,9 +176,11 @@ fn margins(training: Training, margin: Margin) -> List<Text> {
 
       lines
     }
-    :no_speed(some(timed)) =>
-      diagram.draw(timed.settings, survey.wires, margin, timed.windows, none)
-    :no_speed(none) => diagram.draw(survey.settings, survey.wires, margin, survey.timing, none)
+    :no_speed => {
+      fit = training.rejections[Int(Speed.mt1600)]?.best_fit
+        else BestFit { settings: survey.settings, timing: survey.timing }
+      diagram.draw(fit.settings, survey.wires, margin, fit.timing, none)
+    }
   }
 }
 
@@ -195,7 +197,7 @@ fn verdict(training: Training, bus: WireSet, tests_run: Int) -> Text {
       "Accepted {speed_name(tuning.settings.speed)}{lanes_text(tuning.settings, bus)} {cost}."
     :incomplete(tuning) =>
       "No speed was accepted {cost}. The other wires pass at {speed_name(tuning.settings.speed)}."
-    :no_speed(_) => "No speed was accepted {cost}."
+    :no_speed => "No speed was accepted {cost}."
   }
 }
 
@@ -263,9 +265,9 @@ test stale_text {
   :dead(0b10)           => "DQ1 failed a steady pattern"
 }
 
-test rejection_text {
+test reason_text {
   :no_eye(0b110)                        => "no passing region was found for DQ1-DQ2"
-  :no_shared_threshold                  => "no setting was found at which every wire has the margin"
+  :no_setting                           => "no setting was found at which every wire has the margin"
   :failed_check(:out_of_reach)          => "the margin runs off the end of a register"
   :failed_check(:failed(:higher, 0b1))  => "DQ0 failed at the high voltage margin"
   :failed_check(:failed(:chosen, 0b10)) => "DQ1 failed at the chosen setting"

@@ -37,7 +37,7 @@ fn reject_if_hopeless(settings: Registers, wires: WireSet, margin: Margin) -> (W
   early = failures_at(settings, margin, :earlier) & wires
   if early == 0 { return (0, 0) }
   late = failures_at(settings, margin, :later) & wires
-  if early & late != 0 { fail Rejection.too_narrow(early & late) }
+  if early & late != 0 { fail Reason.too_narrow(early & late) }
   (early, late)
 }
 
@@ -50,7 +50,7 @@ fn measure_within(
 ) -> Measurements {
   settings = Registers { ..start, threshold: Threshold(thresholds.middle()) }
   (early, late) = reject_if_hopeless(settings, wires, margin) catch Shortfall(e) {
-    fail Rejection.failed_check(e)
+    fail Reason.failed_check(e)
   }
 
   // Those failures stand, even if noise lets the same points through while the edges are found.
@@ -113,6 +113,6 @@ fn Measurements.center(
   usable = @usable_windows(margin)
   settings = align(start, wires, usable, margin.taps)
   short = short_of_margin(settings, wires, usable, margin.taps)
-  if short != 0 { fail Rejection.too_narrow(short) }
+  if short != 0 { fail Reason.too_narrow(short) }
   settings
 }

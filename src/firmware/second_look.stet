@@ -121,19 +121,20 @@ fn find_room(
 
 // Returns new measurements for a speed that was rejected, if they give it room. It runs no test
 // unless the first try came within its doubt of a tap and a step to spare. That try began with
-// `start`, where it found these thresholds.
+// `start`, where it found these thresholds, and it left `best_fit` and `ruled_out`.
 fn look_again(
   known: Survey,
   start: Registers,
   thresholds: VoltageWindow,
-  first: Try,
+  best_fit: BestFit?,
+  ruled_out: RuledOut,
   margin: Margin,
 ) -> Measurements? {
   wires = known.wires
   var doubt = known.doubt()
 
   // A skewed lane that only seemed to fit was never tried at the thresholds that suit it.
-  if first.refused[0] is not none and is_skew_held_down(known, start, thresholds) {
+  if ruled_out.count > 0 and is_skew_held_down(known, start, thresholds) {
     doubt = max(doubt, one_tap_short)
   }
 
@@ -141,15 +142,15 @@ fn look_again(
   if thresholds.high - thresholds.low + doubt < 2 * (margin.steps + 1) { return none }
 
   // If no edges were measured, a wire was at least a tap short on both sides.
-  is_near = if first.timed is some(timed) {
-    may_have_room(timed.windows, wires, margin, doubt)
+  is_near = if best_fit is some(fit) {
+    may_have_room(fit.timing, wires, margin, doubt)
   } else {
     doubt >= one_tap_short
   }
 
   if not is_near { return none }
 
-  settings = first.timed?.settings else start
+  settings = best_fit?.settings else start
   timing = firm_timing(settings, wires)
 
   // Firm edges are nearer together, so this only gives up on what's far out of reach.

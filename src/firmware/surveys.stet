@@ -57,8 +57,8 @@ fn Survey.at_speed(self, speed: Speed, margin: Margin) -> Survey {
   if speed == @settings.speed { return self }
   if any_cut_off(@timing, @wires) {
     fresh = survey(speed, @settings.wiring, @wires, margin)
-    if fresh.eyeless != 0 { fail Rejection.no_eye(fresh.eyeless) }
-    if fresh.wires != @wires { fail Rejection.no_shared_threshold }
+    if fresh.eyeless != 0 { fail Reason.no_eye(fresh.eyeless) }
+    if fresh.wires != @wires { fail Reason.no_setting }
     return fresh
   }
 

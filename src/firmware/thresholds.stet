@@ -10,7 +10,7 @@ type Trial =
 
 // Returns the thresholds at which all the wires pass with the delays of `start`.
 fn shared_thresholds(start: Registers, wires: WireSet, margin: Margin) -> VoltageWindow {
-  passing = coarse.find_threshold(start, wires, margin) else fail Rejection.no_shared_threshold
+  passing = coarse.find_threshold(start, wires, margin) else fail Reason.no_setting
   edges.shared_voltage_window(Registers { ..start, threshold: passing }, wires)
 }
 
@@ -134,8 +134,8 @@ fn measure_further_out(
     if threshold == thresholds.middle() { return :tight(start, tight_wires(timing, wires, margin)) }
 
     around = thresholds_around(threshold, margin.steps)
-    measured = measure_within(start, around, wires, margin) catch rejection {
-      return if rejection is :too_narrow(short) { :tight(start, short) } else { :hopeless }
+    measured = measure_within(start, around, wires, margin) catch reason {
+      return if reason is :too_narrow(short) { :tight(start, short) } else { :hopeless }
     }
 
     if measured.fits(wires, margin) { return :room(measured) }
@@ -154,9 +154,9 @@ fn measure(
   // A step is worth a tap only in an eye that's low for its width, as a lossy wire's is. It has to
   // be worth twice that to a wire that's short on both sides.
   height = thresholds.high - thresholds.low
-  measured = measure_within(start, thresholds, wires, margin) catch rejection {
-    if not (2 * margin.steps <= height <= margin.taps + 1) { fail rejection }
-    return measure_beside(start, thresholds, wires, margin) else fail rejection
+  measured = measure_within(start, thresholds, wires, margin) catch reason {
+    if not (2 * margin.steps <= height <= margin.taps + 1) { fail reason }
+    return measure_beside(start, thresholds, wires, margin) else fail reason
   }
 
   if measured.fits(wires, margin) { return measured }

@@ -5,13 +5,13 @@ import ./diagnosis { Diagnosis }
 import ./failures { FailureLog, Failures, SavedFailure }
 import ./margin { Margin, passed_with_margin }
 import ./phy { Phy, Speed, latch }
-import ./tuning { Rejection, Survey, Timing, Tuning, survey, tune, was_confirmed }
+import ./tuning { Rejection, Survey, Tuning, survey, tune, was_confirmed }
 import ./wires { WireSet }
 
 pub type Outcome =
   | accepted(Tuning)
   | incomplete(Tuning)  // The wires that could be trained passed, but they aren't all those in use.
-  | no_speed(Timing?)   // This is what the try at the slowest speed measured.
+  | no_speed
 
 pub data Training {
   diagnosis: Diagnosis,
@@ -75,18 +75,16 @@ pub fn train(
     diagnosis,
     survey: known,
     rejections: [none; Speed.all.size],
-    outcome: :no_speed(none),
+    outcome: :no_speed,
   }
 
   if known.wires == 0 { return training }
 
   for speed in reverse Speed.all {
     var log = if speed == known.settings.speed { copy survey_log } else { FailureLog(in_use) }
-    var timed: Timing? = none
     tuning = with Phy, Failures = edit log {
-      tune(known, speed, margin, edit timed, saved_failure)
+      tune(known, speed, margin, saved_failure)
     } catch rejection {
-      training.outcome = :no_speed(timed)
       training.rejections[Int(speed)] = rejection
       continue
     }

@@ -1,7 +1,7 @@
 // Finds the best settings for one speed, or the reason that there are none.
 pub module
 
-part corrections, measurements, second_look, surveys, thresholds
+part corrections, measurements, ruled_out, second_look, surveys, thresholds
 
 import ./align { align, short_of_margin, short_when_aligned }
 import ./coarse
@@ -27,19 +27,12 @@ const max_corrections = 5
 pub data Tuning { settings: Registers, timing: Windows, voltage: Windows }
 
 // The timing windows at the threshold of `settings`, whose delays fit them as well as any can.
-pub data Timing { settings: Registers, windows: Windows }
+pub data BestFit { settings: Registers, timing: Windows }
 
-// What one try at a speed has seen.
-data Try {
-  timed: Timing? = none,
-  refused: [Registers?; max_corrections + 1] = [none; max_corrections + 1],
-}
+pub type Reason = no_eye(WireSet) | no_setting | too_narrow(WireSet) | failed_check(Shortfall)
 
-pub type Rejection =
-  | no_eye(WireSet)
-  | no_shared_threshold
-  | too_narrow(WireSet)
-  | failed_check(Shortfall)
+// Why a speed was rejected, and how near it came, if it got as far as measuring the timing edges.
+pub data Rejection { reason: Reason, best_fit: BestFit? = none }
 
 // Returns the lowest and the highest threshold that were seen to pass.
 fn confirm(settings: Registers, wires: WireSet, margin: Margin) -> VoltageWindow {
@@ -98,64 +91,74 @@ fn accept(
 }
 
 // Centers the wires in these measurements, at the speed and with the wiring of `start`, and
-// corrects them until a check passes. It gives up if it comes to settings that an earlier try
-// refused.
+// corrects them until a check passes. Settings that are in `ruled_out` fail again without a test.
 fn settle(
   take measured: Measurements,
   start: Registers,
   wires: WireSet,
   margin: Margin,
   saved_failure: SavedFailure?,
-  edit this: Try,
-  earlier: Try = Try {},
-) -> Tuning {
+  edit ruled_out: RuledOut,
+) -> Tuning fails Rejection {
+  proved require ruled_out.count <= checks_per_try
+  claim ruled_out.count <= old ruled_out.count + checks_per_try
+
+  spec at_first = old ruled_out
   claim before confirm(settings, _, _) {
     settings.speed == start.speed
-      and not earlier.refused.has(settings)
-      and every confirm(refused, _, _) failed _ { refused != settings }
+      and not at_first.has(settings)
+      and every confirm(failed, _, _) failed _ { failed != settings }
   }
 
-  claim every confirm(refused, _, _) failed _ { this.refused.has(refused) }
+  claim every confirm(failed, _, _) failed _ { ruled_out.has(failed) }
 
-  timed_at = Registers { ..start, threshold: Threshold(measured.thresholds.middle()) }
-  var corrections = 0
-  loop {
-    invariant every confirm(refused, _, _) failed _ {
-      not measured.allow(refused, wires, margin)
-        and any at in 0..corrections { this.refused[at] == refused }
-    }
+  first_threshold = Threshold(measured.thresholds.middle())
+  var timing = measured.timing, corrections = 0
+  {
+    loop {
+      invariant ruled_out.count == at_first.count + corrections and corrections <= max_corrections
+      invariant every other: Registers {
+        if at_first.has(other) { ruled_out.has(other) }
+      }
 
-    // A correction to the threshold has moved the timing edges too.
-    timing = if measured.thresholds.middle() == timed_at.threshold {
-      some(measured.timing)
-    } else {
-      none
-    }
+      invariant every confirm(failed, _, _) failed _ { ruled_out.has(failed) }
 
-    if timing is some(windows) {
-      this.timed = Timing { settings: align(timed_at, wires, windows, margin.taps), windows }
-    }
+      // A correction to the threshold moves the timing edges too, so `timing` is then out of date.
+      is_current = measured.thresholds.middle() == first_threshold
+      if is_current { timing = measured.timing }
 
-    settings = measured.center(start.speed, start.wiring, wires, margin)
-    if earlier.refused.has(settings) { fail Rejection.no_shared_threshold }
-    return accept(settings, wires, margin, saved_failure, timing) catch shortfall {
-      this.refused[corrections] = settings
-      if corrections >= max_corrections { fail Rejection.failed_check(shortfall) }
-      measured = measured.without(settings, wires, margin, shortfall)
-        else fail Rejection.failed_check(shortfall)
-      corrections += 1
-      continue
+      settings = measured.center(start.speed, start.wiring, wires, margin)
+      if ruled_out.shortfall_of(settings) is some(shortfall) { fail Reason.failed_check(shortfall) }
+
+      known_timing = if is_current { some(timing) } else { none }
+      return accept(settings, wires, margin, saved_failure, known_timing) catch shortfall {
+        ruled_out.add(settings, shortfall)
+        if corrections >= max_corrections { fail Reason.failed_check(shortfall) }
+        measured = measured.without(settings, wires, margin, shortfall)
+          else fail Reason.failed_check(shortfall)
+        corrections += 1
+        continue
+      }
     }
+  } catch reason {
+    settings = align(Registers { ..start, threshold: first_threshold }, wires, timing, margin.taps)
+    fail Rejection { reason, best_fit: BestFit { settings, timing } }
   }
 }
 
-// Tunes the wires of an earlier survey for this speed. If it rejects the speed after it has
-// measured the timing edges, it leaves them in `timed`.
+// Returns settings that should be centered at this speed, and the thresholds that pass with them.
+fn first_setting(known: Survey, speed: Speed, margin: Margin) -> (Registers, VoltageWindow) {
+  delays = starting_point(known, speed, margin)
+  thresholds = shared_thresholds(delays, known.wires, margin)
+  threshold = Threshold(thresholds.middle())
+  (Registers { ..delays, speed, threshold, wiring: known.settings.wiring }, thresholds)
+}
+
+// Tunes the wires of an earlier survey for this speed.
 pub fn tune(
   known: Survey,
   speed: Speed,
   margin: Margin,
-  edit timed: Timing?,
   saved_failure: SavedFailure? = none,
 ) -> Tuning fails Rejection uses phy.Phy, Failures {
   claim if succeeds { passed_with_margin(result.settings, known.wires, margin) }
@@ -175,33 +178,22 @@ pub fn tune(
 
   // Settings that have failed are never checked again, in the hope of kinder noise.
   claim before confirm(settings, _, _) {
-    settings.speed == speed and every confirm(refused, _, _) failed _ { refused != settings }
+    settings.speed == speed and every confirm(failed, _, _) failed _ { failed != settings }
   }
 
   wires = known.wires
-  delays = starting_point(known, speed, margin)
-  thresholds = shared_thresholds(delays, wires, margin)
-  start = Registers {
-    ..delays,
-    speed,
-    threshold: Threshold(thresholds.middle()),
-    wiring: known.settings.wiring,
+  (start, thresholds) = first_setting(known, speed, margin) catch reason {
+    fail Rejection { reason }
   }
 
-  var first = Try {}, second = Try {}
-  settle(
-    measure(start, thresholds, wires, margin),
-    start,
-    wires,
-    margin,
-    saved_failure,
-    edit first,
-  ) catch rejection {
+  var ruled_out = RuledOut {}
+  {
+    measured = measure(start, thresholds, wires, margin) catch reason { fail Rejection { reason } }
+    settle(measured, start, wires, margin, saved_failure, edit ruled_out)
+  } catch first {
     // Unless a second look saves the speed, it's the first try that's reported.
-    timed = first.timed
-    measured = look_again(known, start, thresholds, first, margin) else fail rejection
-    settle(measured, start, wires, margin, saved_failure, edit second, first) catch _ {
-      fail rejection
-    }
+    measured =
+      look_again(known, start, thresholds, first.best_fit, ruled_out, margin) else fail first
+    settle(measured, start, wires, margin, saved_failure, edit ruled_out) catch _ { fail first }
   }
 }

@@ -8,8 +8,9 @@ fn eye(low: Phase, high: Phase, lowest: Threshold = 0, highest: Threshold = 63) 
 }
 
 fn tuned(known: Survey, speed: Speed = :mt1600, margin: Margin = required) -> Tuning {
-  var timed: Timing? = none
-  with Phy, Failures = failures.FailureLog(known.wires) { tune(known, speed, margin, edit timed) }
+  with Phy, Failures = failures.FailureLog(known.wires) {
+    tune(known, speed, margin) catch rejection { fail rejection.reason }
+  }
 }
 
 // The board can change between the survey and the tuning.
@@ -41,10 +42,7 @@ test "exactly the required margin is enough, and one less on either axis isn't" 
 
 test "wires that share no threshold are rejected" {
   wide = eye(100, 140)
-  expect tune_on(
-    [wide, wide],
-    [eye(100, 140, 0, 30), eye(100, 140, 31, 63)],
-  ) fails :no_shared_threshold
+  expect tune_on([wide, wide], [eye(100, 140, 0, 30), eye(100, 140, 31, 63)]) fails :no_setting
 }
 
 test "an eye that's too narrow on both sides is rejected without finding its edges"
@@ -53,7 +51,7 @@ test "an eye that's too narrow on both sides is rejected without finding its edg
     Registers { strobe_delays: [120; 8] },
     0b1,
     required,
-  ) fails Rejection.too_narrow(0b1)
+  ) fails Reason.too_narrow(0b1)
   expect Phy.tests_run == 2
 }
 
@@ -90,6 +88,25 @@ test "a threshold that fails its check is cut out of the shared window" {
   expect measured.corrected(settings, required, :failed(:higher, 1))?.thresholds
     == Window { low: 20, high: 33 }
   expect measured.corrected(settings, required, :failed(:chosen, 1)) is none
+}
+
+test "settings that an earlier try ruled out fail for the same reason, without a test"
+    with Phy = RectangleBoard { eyes: [eye(100, 140)] } {
+  measured = Measurements {
+    thresholds: Window { low: 20, high: 44 },
+    timing: [Window { low: 100, high: 140 }; 64],
+  }
+
+  var ruled_out = RuledOut {}
+  ruled_out.add(measured.center(:mt1600, Wiring {}, 0b1, required), :failed(:later, 0b1))
+  with Failures = failures.FailureLog(0b1) {
+    expect settle(measured, Registers {}, 0b1, required, none, edit ruled_out) fails Rejection {
+      reason: :failed_check(:failed(:later, 0b1)),
+      ..,
+    }
+  }
+
+  expect Phy.tests_run == 0
 }
 
 test "new settings are refused if they fail any one of fifteen tests" {

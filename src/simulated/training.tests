@@ -117,12 +117,12 @@ test "a working wire that's out of the delay lines' reach is left out, but isn't
 
 test "a board with nothing alive takes only the two steady patterns" {
   run = train_on(Board { ..even_board(2), dead_strobes: [0, 1] })
-  expect run.training.outcome is :no_speed(_) and run.tests_run == 2
+  expect run.training.outcome is :no_speed and run.tests_run == 2
 }
 
 test "a margin that no speed has is rejected at each of them" {
   training = train_on(even_board(1), Margin { taps: 70, steps: 5 }).training
-  expect training.outcome is :no_speed(_)
+  expect training.outcome is :no_speed
     and training.rejections.all(rejection => rejection is not none)
 }
 
