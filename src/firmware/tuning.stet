@@ -176,6 +176,11 @@ pub fn tune(
     }
   }
 
+  // The saved failure is asked before a test, so its check can't stand in for that last one.
+  claim if succeeds {
+    after SavedFailure.check(_, _, _) returned _ { probe called }
+  }
+
   // Settings that have failed are never checked again, in the hope of kinder noise.
   claim before confirm(settings, _, _) {
     settings.speed == speed and every confirm(failed, _, _) failed _ { failed != settings }
