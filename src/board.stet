@@ -2,7 +2,7 @@
 import json { Json }
 import firmware/wires { Lane, LaneCount, Wire, max_lanes, wires_per_lane }
 
-type Amount = F64 where it >= 0.0, "can't be negative"
+pub type Amount = F64 where it >= 0.0, "can't be negative"
 
 // A steady signal swings by 1,000 mV, so with more noise than this no threshold could read it.
 type NoiseMv = F64 where 0.0 <= it <= 500.0, "must be 0 to 500"

@@ -1,12 +1,21 @@
 // Boards for the other tests to use.
 import random
 import firmware/wires { LaneCount }
-import ./board { Board, LaneLayout }
+import ./board { Amount, Board, LaneLayout }
+
+pub fn lane_layout(
+  strobe_mm: F64,
+  wires_mm: [Amount; 8],
+  jitter_ps: F64 = 0.0,
+  noise_mv: F64 = 0.0,
+  spare_mm: Amount? = none,
+) -> LaneLayout {
+  LaneLayout { strobe_mm, wires_mm, jitter_ps, noise_mv, spare_mm }
+}
 
 // Every wire and strobe is 50 mm long.
 pub fn even_board(lanes: LaneCount, jitter_ps: F64 = 0.0, noise_mv: F64 = 0.0) -> Board {
-  lane = LaneLayout { strobe_mm: 50.0, wires_mm: [50.0; 8], jitter_ps, noise_mv }
-  Board { lanes: List.filled(lanes, lane) }
+  Board { lanes: List.filled(lanes, lane_layout(50.0, [50.0; 8], jitter_ps, noise_mv)) }
 }
 
 // Most of these are like real boards. In one of every four, the lengths or the noise are extreme.
@@ -80,15 +89,4 @@ pub fn dead_lines(board: Board) -> List<Text> {
   }
 
   lines
-}
-
-pub fn lane_layout(
-  strobe_mm: F64,
-  wires_mm: [F64; 8],
-  jitter_ps: F64,
-  noise_mv: F64,
-) -> LaneLayout {
-  var lane = LaneLayout { strobe_mm, wires_mm: [0.0; 8], jitter_ps, noise_mv }
-  for wire, length in wires_mm { lane.wires_mm[wire] = length }
-  lane
 }

@@ -1,18 +1,14 @@
 // Boots boards that have dead or weak wires, through the real main.
 import server/scenarios { CommandResult, read_file_bytes, write_file }
-import ./board { Board, LaneLayout }
+import ./board { Board }
 import ./command/machine { boot, on_machine }
 import ./samples { lane_layout }
-
-fn quiet_lane(strobe_mm: F64, wires_mm: [F64; 8], spare_mm: F64) -> LaneLayout {
-  LaneLayout { ..lane_layout(strobe_mm, wires_mm, 0.0, 0.0), spare_mm }
-}
 
 fn healthy() -> Board {
   Board {
     lanes: [
-      quiet_lane(52.0, [48.0, 55.0, 51.5, 60.0, 46.0, 53.0, 57.0, 50.0], 49.0),
-      quiet_lane(44.0, [41.0, 47.0, 39.0, 45.0, 50.0, 43.0, 46.5, 40.0], 45.0),
+      lane_layout(52.0, [48.0, 55.0, 51.5, 60.0, 46.0, 53.0, 57.0, 50.0], spare_mm: 49.0),
+      lane_layout(44.0, [41.0, 47.0, 39.0, 45.0, 50.0, 43.0, 46.5, 40.0], spare_mm: 45.0),
     ],
   }
 }
@@ -272,8 +268,12 @@ test "a lane that can't be repaired is switched off, but only while that's allow
 
 fn four_lanes() -> Board {
   var board = healthy()
-  board.lanes.push(quiet_lane(63.0, [66.0, 58.0, 61.0, 70.0, 64.0, 59.0, 67.0, 62.5], 77.0))
-  board.lanes.push(quiet_lane(40.0, [38.0, 42.0, 36.0, 41.0, 44.0, 39.0, 43.0, 37.0], 40.0))
+  board.lanes.push(
+    lane_layout(63.0, [66.0, 58.0, 61.0, 70.0, 64.0, 59.0, 67.0, 62.5], spare_mm: 77.0)
+  )
+  board.lanes.push(
+    lane_layout(40.0, [38.0, 42.0, 36.0, 41.0, 44.0, 39.0, 43.0, 37.0], spare_mm: 40.0)
+  )
   Board { ..board, stuck_low: [1], stuck_high: [6, 18], dead_strobes: [1], dead_spares: [3] }
 }
 
@@ -357,7 +357,9 @@ fn weak_wire() -> Board {
 
 test "a swap shares its two tests with a repair, and is reported after it" with scenarios {
   var board = weak_wire()
-  board.lanes.push(quiet_lane(63.0, [66.0, 58.0, 61.0, 70.0, 64.0, 59.0, 67.0, 62.5], 65.0))
+  board.lanes.push(
+    lane_layout(63.0, [66.0, 58.0, 61.0, 70.0, 64.0, 59.0, 67.0, 62.5], spare_mm: 65.0)
+  )
   board = Board { ..board, stuck_high: [18], dead_strobes: [1] }
   on_machine(() => {
     expect boot(board, "--swap 3 --min-lanes 2") == CommandResult {
@@ -610,8 +612,8 @@ test "a swap onto a dead spare keeps the saved settings, and names the spare aga
 test "the report points to the weak wire, though a rejected speed blames another" with scenarios {
   board = Board {
     lanes: [
-      quiet_lane(119.0, [114.0, 115.0, 110.0, 119.0, 116.0, 118.0, 121.0, 115.0], 115.0),
-      quiet_lane(72.0, [57.0, 52.0, 87.0, 59.0, 51.0, 62.0, 49.0, 58.0], 55.0),
+      lane_layout(119.0, [114.0, 115.0, 110.0, 119.0, 116.0, 118.0, 121.0, 115.0], spare_mm: 115.0),
+      lane_layout(72.0, [57.0, 52.0, 87.0, 59.0, 51.0, 62.0, 49.0, 58.0], spare_mm: 55.0),
     ],
   }
 
@@ -693,7 +695,7 @@ test "the weakest wire is named when a swap has given way to a dead wire" with s
 }
 
 test "a board that fails for voltage is drawn with the timing that it has" with scenarios {
-  board = Board { lanes: [quiet_lane(200.0, [200.0; 8], 200.0)] }
+  board = Board { lanes: [lane_layout(200.0, [200.0; 8], spare_mm: 200.0)] }
   on_machine(() => {
     expect boot(board, "--time-margin 260") == CommandResult {
       stdout: """

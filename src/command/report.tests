@@ -5,9 +5,7 @@ import /src/samples { lane_layout }
 import ./machine { boot, on_machine }
 
 test "a wire with no passing region is left out of the diagram for no speed" with scenarios {
-  board = Board {
-    lanes: [lane_layout(52.0, [48.0, 55.0, 300.0, 60.0, 46.0, 53.0, 57.0, 50.0], 0.0, 0.0)],
-  }
+  board = Board { lanes: [lane_layout(52.0, [48.0, 55.0, 300.0, 60.0, 46.0, 53.0, 57.0, 50.0])] }
 
   on_machine(() => {
     expect boot(board, "--time-margin 320") == CommandResult {

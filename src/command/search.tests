@@ -88,7 +88,7 @@ test "a failure that's remembered costs a skewed lane the speed that it then pas
 
 test "a flat eye gets its speed a step from the middle threshold" with scenarios {
   board = Board {
-    lanes: [lane_layout(134.0, [130.0, 136.0, 128.0, 131.0, 144.0, 135.0, 128.0, 137.0], 0.0, 0.0)],
+    lanes: [lane_layout(134.0, [130.0, 136.0, 128.0, 131.0, 144.0, 135.0, 128.0, 137.0])],
   }
 
   on_machine(() => {
@@ -122,8 +122,8 @@ test "a skewed lane gets its speed further from the middle threshold, though the
     with scenarios {
   board = Board {
     lanes: [
-      lane_layout(0.0, [33.0, 33.0, 33.0, 33.0, 74.0, 74.0, 74.0, 74.0], 0.0, 0.0),
-      lane_layout(70.0, [108.0, 108.0, 108.0, 108.0, 135.0, 135.0, 135.0, 135.0], 0.0, 0.0),
+      lane_layout(0.0, [33.0, 33.0, 33.0, 33.0, 74.0, 74.0, 74.0, 74.0]),
+      lane_layout(70.0, [108.0, 108.0, 108.0, 108.0, 135.0, 135.0, 135.0, 135.0]),
     ],
   }
 

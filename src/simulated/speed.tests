@@ -3,7 +3,7 @@ import random
 import firmware/margin { Margin }
 import firmware/phy { Phy, Speed }
 import firmware/wires { whole_bus }
-import /src/board { Board, LaneLayout }
+import /src/board { Amount, Board, LaneLayout }
 import /src/oracle
 import /src/samples {
   even_board, lane_layout, random_board, skewed_board, unlike_lanes_board, without_noise,
@@ -89,11 +89,9 @@ test "an eye that runs off either end of the delay lines is still trained as fas
   expect_no_faster_speed(board, usual)
 }
 
-// Returns a lane without noise, in which half of the wires have each length.
-fn lane(strobe_mm: F64, short_mm: F64, long_mm: F64) -> LaneLayout {
-  var layout = LaneLayout { strobe_mm, wires_mm: [short_mm; 8], jitter_ps: 0.0, noise_mv: 0.0 }
-  for wire in 4..8 { layout.wires_mm[wire] = long_mm }
-  layout
+// Half of a lane's wires have each length.
+fn halves(short_mm: Amount, long_mm: Amount) -> [Amount; 8] {
+  [short_mm, short_mm, short_mm, short_mm, long_mm, long_mm, long_mm, long_mm]
 }
 
 // Each of these boards was once left at a slower speed.
@@ -104,20 +102,20 @@ fn expect_speed(lanes: [LaneLayout], margin: Margin, speed: Speed) {
 }
 
 test "a wire whose eye is cut off is moved to where it has the voltage margin" {
-  expect_speed([lane(189.0, 74.0, 74.0)], Margin { taps: 0, steps: 22 }, :mt2400)
+  expect_speed([lane_layout(189.0, [74.0; 8])], Margin { taps: 0, steps: 22 }, :mt2400)
 }
 
 test "wires that are too far apart to be centered share the voltage margin too" {
-  expect_speed([lane(44.0, 55.0, 94.0)], Margin { taps: 0, steps: 12 }, :mt4000)
+  expect_speed([lane_layout(44.0, halves(55.0, 94.0))], Margin { taps: 0, steps: 12 }, :mt4000)
 }
 
 test "a flat eye is also tried a step from the middle threshold" {
-  expect_speed([lane(113.0, 113.0, 175.0)], usual, :mt2400)
+  expect_speed([lane_layout(113.0, halves(113.0, 175.0))], usual, :mt2400)
 }
 
 test "wires that barely fit one strobe are measured closely enough for a small margin" {
-  expect_speed([lane(141.0, 139.0, 205.0)], Margin { taps: 0, steps: 1 }, :mt2400)
-  expect_speed([lane(49.0, 74.0, 117.0)], Margin { taps: 0, steps: 2 }, :mt4000)
+  expect_speed([lane_layout(141.0, halves(139.0, 205.0))], Margin { taps: 0, steps: 1 }, :mt2400)
+  expect_speed([lane_layout(49.0, halves(74.0, 117.0))], Margin { taps: 0, steps: 2 }, :mt4000)
 }
 
 // Each of these was once left at a slower speed, which few boards in 100,000 were.
@@ -138,12 +136,16 @@ test "a wire is tried at both middles of its window" {
 
 // The thresholds that all the wires share are centered on the lossiest lane's eyes.
 test "a skewed lane is tried at the thresholds that suit it" {
-  expect_speed([lane(0.0, 33.0, 74.0), lane(70.0, 108.0, 135.0)], usual, :mt4000)
+  expect_speed(
+    [lane_layout(0.0, halves(33.0, 74.0)), lane_layout(70.0, halves(108.0, 135.0))],
+    usual,
+    :mt4000,
+  )
   expect_no_faster_speed_for(1_123_979, Margin { taps: 14, steps: 3 })
 }
 
 test "so is a lane whose eyes are cut off" {
-  lanes = [lane(0.0, 113.0, 113.0), lane(300.0, 300.0, 300.0)]
+  lanes = [lane_layout(0.0, [113.0; 8]), lane_layout(300.0, [300.0; 8])]
   expect_speed(lanes, Margin { taps: 18, steps: 1 }, :mt1600)
 }
 
@@ -163,10 +165,10 @@ test "a skewed lane and a lossy one get the largest voltage margin that leaves t
   set_time_limit(120s)
   for seed in 0..150 {
     var rng = random.new(seed)
-    var skewed = lane(80.0, 0.0, 0.0)
+    var skewed = lane_layout(80.0, [0.0; 8])
     for edit length in skewed.wires_mm { length = 50.0 + 70.0 * rng.float() }
     lossy_mm = 150.0 + 150.0 * rng.float()
-    board = Board { lanes: [skewed, lane(lossy_mm, lossy_mm, lossy_mm)] }
+    board = Board { lanes: [skewed, lane_layout(lossy_mm, [lossy_mm; 8])] }
     (taps, speed) = (rng.below(4), Speed.all[rng.below(3)])
     steps = List.filled_by(31, n => n).partition_point(n => {
       oracle.can_run(board, speed, Margin { taps: taps + 1, steps: n + 1 })
