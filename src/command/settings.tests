@@ -1,7 +1,8 @@
 // The settings file: when it's checked, replaced or left alone.
-import server/scenarios { CommandResult }
+import server/scenarios { CommandResult, write_file }
 import /src/board { Board }
 import /src/samples { lane_layout }
+import ./boards { healthy }
 import ./machine { boot, on_machine }
 
 test "saved settings that fail in noise are replaced, and the new ones are then kept"
@@ -66,5 +67,14 @@ test "saved settings that fail in noise are replaced, and the new ones are then 
     expect boot(board, "--settings s --seed 9") == CommandResult {
       stdout: "Accepted the saved settings for 4000 MT/s after 5 pattern tests.\n",
     }
+  })
+}
+
+test "an empty settings file counts as damaged, and is replaced" with scenarios {
+  on_machine(() => {
+    write_file("s", "")
+    run = boot(healthy(), "--settings s")
+    first = boot(healthy(), "--settings s --retrain").stdout
+    expect run == CommandResult { stdout: "The saved settings are damaged.\n" + first }
   })
 }

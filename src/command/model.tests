@@ -5,11 +5,11 @@ import random
 import firmware/margin { Margin }
 import firmware/wires { LaneCount }
 import server/scenarios { CommandResult, read_file_bytes }
-import ./board { Board }
-import ./command/machine { boot, on_machine }
-import ./oracle
-import ./samples { dead_lines, random_board, skewed_board, without_noise }
-import ./saved
+import /src/board { Board }
+import /src/oracle
+import /src/samples { dead_lines, random_board, skewed_board, without_noise }
+import /src/saved
+import ./machine { boot, on_machine }
 
 data Plan {
   dead_spares: List<Int> = [],  // lanes
