@@ -1,4 +1,5 @@
 // Boards that several tests of the command share.
+import random
 import /src/board { Board }
 import /src/samples { lane_layout }
 
@@ -20,5 +21,20 @@ pub fn weak_wire() -> Board {
   var board = healthy()
   board.lanes[0].wires_mm[3] = 86.0
   board.lanes[1].spare_mm = none
+  board
+}
+
+// Kills one wire or strobe, and perhaps many. They may overlap, or fill a lane.
+pub fn kill_some(edit rng: random.Rng, take board: Board) -> Board {
+  lanes = board.lanes.size
+  for _ in 0..=rng.below([1, 4, 40][rng.below(3)]) {
+    wire = rng.below(8 * lanes)
+    match rng.below(7) {
+      0 => board.dead_strobes.push(wire / 8)
+      1..=3 => if not board.stuck_high.has(wire) { board.stuck_low.push(wire) }
+      else => if not board.stuck_low.has(wire) { board.stuck_high.push(wire) }
+    }
+  }
+
   board
 }

@@ -17,3 +17,9 @@ pub fn summary(run: CommandResult) -> List<Text> {
     .filter(line => not line.is_empty())
     .map(line => copy line)
 }
+
+// Returns the numbers in the diagram's row for a wire or a strobe.
+pub fn figures(stdout: Str, name: Str) -> List<Int> {
+  row = stdout.lines().first_where(line => line.words().first() == name) else return []
+  row.words().filter_map(word => word.trim_suffix("+").to_int())
+}

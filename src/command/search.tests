@@ -1,8 +1,21 @@
 // The speed and the settings that training finds, and the tests that it takes, seed for seed.
-import server/scenarios { CommandResult }
+import server/scenarios { CommandResult, run_command }
 import /src/board { Board }
 import /src/samples { lane_layout }
 import ./machine { boot, on_machine }
+
+test "a board is trained at the fastest speed that has the margin" with scenarios {
+  on_machine(() => {
+    lines = run_command("small.json").stdout.lines().map(line => copy line)
+    expect lines[0] == "Rejected 6400 MT/s: too little timing margin on DQ0-DQ7."
+    expect lines[1] == "Rejected 5600 MT/s: too little timing margin on DQ1."
+    expect lines.last() == "Accepted 4800 MT/s after 94 pattern tests."
+
+    // DQ3's eye is at least 226 ps wide at 3200 MT/s, and at most 178 ps at 4000 MT/s.
+    expect run_command("small.json --time-margin 100").stdout.contains("Accepted 3200 MT/s")
+    expect run_command("small.json --voltage-margin 310").stdout.contains("Accepted 4000 MT/s")
+  })
+}
 
 test "a second look finds the only speed that a lossy board has" with scenarios {
   board = Board {

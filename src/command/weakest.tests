@@ -1,9 +1,14 @@
 // The line that names the weakest wire.
-import server/scenarios { CommandResult }
+import random
+import firmware/phy { Registers, Speed }
+import firmware/wires { LaneCount }
+import server/scenarios { CommandResult, write_file }
 import /src/board { Board }
-import /src/samples { lane_layout }
-import ./boards { weak_wire }
+import /src/samples { even_board, lane_layout, random_board }
+import /src/saved
+import ./boards { kill_some, weak_wire }
 import ./machine { boot, on_machine }
+import ./printed { figures }
 
 // DQ10 is 30 mm too long, and pulls the threshold away from what the other lane needs.
 test "the report points to the weak wire, though a rejected speed blames another" with scenarios {
@@ -88,5 +93,44 @@ test "the weakest wire is named when a swap has given way to a dead wire" with s
 
         """,
     }
+  })
+}
+
+// Reads a list such as "DQ0, DQ4-DQ6".
+fn wires_in(names: Str) -> List<Int> {
+  names.split_text(", ").list().flat_map(run => {
+    ends = run.replace("DQ", "").split('-').map(end => end.to_int() else panic("that's no wire"))
+    List.filled_by(ends[ends.size - 1] - ends[0] + 1, n => ends[0] + n)
+  })
+}
+
+test "after a rejected speed, the line below the key names the diagram's least voltage windows" (
+  seed: u64,
+  lanes: LaneCount,
+) with scenarios {
+  var rng = random.new(seed)
+  var board = if rng.below(4) == 0 { even_board(lanes) } else { random_board(edit rng, lanes) }
+  if rng.below(3) == 0 { board = kill_some(edit rng, board) }
+  margins = "--time-margin {rng.between(10, 300)} --voltage-margin {rng.between(30, 200)}"
+  on_machine(() => {
+    write_file("s", saved.encode(Registers { threshold: 0 }))
+    stdout =
+      boot(board, "--settings s --min-lanes {rng.between(1, lanes)} --seed {seed} {margins}").stdout
+    lines = stdout.lines()
+    has_rejected_speed = Speed.all.any(speed => stdout.contains("Rejected {speed.rate} MT/s"))
+    if not (has_rejected_speed and stdout.contains("low and high mV")) {
+      expect not stdout.contains("Weakest")
+      return
+    }
+
+    heights = List
+      .filled_by(64, wire => figures(stdout, "DQ{wire}"))
+      .map(row => if row is [_, _, _, low, high] { some(low + high) } else { none })
+    least = heights.filter_map(height => height).min() else panic("the diagram has no rows")
+    key = lines.find_where(line => line.starts_with("Key")) else panic("the diagram has no key")
+    names = lines[key + 1].strip_prefix("Weakest: ")
+      ?.strip_suffix(", with a voltage window of {least} mV.")
+    expect names is some(named)
+      and wires_in(named) == List.filled_by(64, wire => wire).filter(wire => heights[wire] == least)
   })
 }
