@@ -6,8 +6,7 @@ import firmware/wires { WireSet, only }
 import /src/board { Board }
 import /src/samples { even_board }
 import /src/simulator { Simulator }
-
-const usual = Margin { taps: 6, steps: 4 }
+import ./bench { usual }
 
 fn boot_on(board: Board, saved: Registers?, margin: Margin = usual) -> Boot {
   with Phy = Simulator(board, 1) { boot(saved, 0xffff, Fallbacks {}, margin) }

@@ -1,14 +1,10 @@
 // Holds training to the number of pattern tests that it takes today, with about 5% to spare.
 import random
 import firmware/margin { Margin }
-import firmware/phy { Phy }
-import firmware/wires { whole_bus }
 import /src/board { Board }
-import /src/samples { skewed_board }
-import /src/simulator { Simulator }
-import ./plain { train_as_built }
+import /src/samples { even_board, skewed_board }
+import ./bench { train_on, usual }
 
-const usual = Margin { taps: 6, steps: 4 }
 const board_count = 30
 
 data Cost { mean: Int, most: Int }
@@ -17,10 +13,7 @@ data Cost { mean: Int, most: Int }
 fn cost(margin: Margin, draw_board: fn(edit random.Rng) -> Board) -> Cost {
   counts = List.filled_by(board_count, seed => {
     var rng = random.new(seed)
-    board = draw_board(edit rng)
-    var simulator = Simulator(board, u64(seed))
-    _ = with Phy = edit simulator { train_as_built(whole_bus(board.lane_count()), margin) }
-    Int(simulator.tests_run)
+    Int(train_on(draw_board(edit rng), margin, u64(seed)).tests_run)
   })
 
   Cost { mean: counts.sum() / board_count, most: counts.max() else panic("there are boards") }
@@ -29,6 +22,14 @@ fn cost(margin: Margin, draw_board: fn(edit random.Rng) -> Board) -> Cost {
 fn Cost.expect_within(self, mean: Int, most: Int) {
   expect @mean <= mean
   expect @most <= most
+}
+
+// An unlucky run has to correct an edge, and then starts its checks again.
+test "a full bus takes about a hundred tests" {
+  board = even_board(8, jitter_ps: 20.0, noise_mv: 40.0)
+  counts = List.filled_by(20, seed => train_on(board, usual, u64(seed)).tests_run)
+  expect counts.sum() <= 95 * counts.size
+  expect counts.all(count => count <= 115)
 }
 
 test "a board with ordinary skew takes little over a hundred tests, however wide its bus is" {

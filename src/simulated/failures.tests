@@ -8,8 +8,7 @@ import firmware/wires { LaneCount, Wire, WireSet, has, only, whole_bus }
 import /src/board { Board }
 import /src/samples { lane_layout, random_board, skewed_board }
 import /src/simulator { Simulator }
-
-const usual = Margin { taps: 6, steps: 4 }
+import ./bench { usual }
 
 // A simulated board that keeps the registers and the answer of each stress test. Each of `glitches`
 // makes a wire fail the stress test with that number, wherever it's sampled.

@@ -1,25 +1,13 @@
 // A board isn't left at a slower speed than it can comfortably run at.
 import random
 import firmware/margin { Margin }
-import firmware/phy { Phy, Speed }
-import firmware/wires { whole_bus }
+import firmware/phy { Speed }
 import /src/board { Amount, Board, LaneLayout }
 import /src/oracle
 import /src/samples {
   even_board, lane_layout, random_board, skewed_board, unlike_lanes_board, without_noise,
 }
-import /src/simulator { Simulator }
-import ./plain { train_as_built }
-
-const usual = Margin { taps: 6, steps: 4 }
-
-fn accepted_speed(board: Board, margin: Margin, seed: u64 = 1) -> Speed? {
-  training = with Phy = Simulator(board, seed) {
-    train_as_built(whole_bus(board.lane_count()), margin)
-  }
-
-  if training.outcome is :accepted(tuning) { tuning.settings.speed } else { none }
-}
+import ./bench { accepted_speed, usual }
 
 // Noise makes the last tap or step a matter of luck, so the oracle is asked for one more of each.
 fn expect_no_faster_speed(board: Board, margin: Margin, seed: u64 = 1) {

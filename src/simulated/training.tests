@@ -1,29 +1,13 @@
 import random
 import firmware/continuity { Faults }
 import firmware/margin { Margin, Steps, Taps }
-import firmware/phy { Pattern, Phy, Registers, Speed }
-import firmware/training { Training }
+import firmware/phy { Pattern, Phy, Registers }
 import firmware/tuning { Tuning }
-import firmware/wires { LaneCount, WireSet, only, whole_bus }
+import firmware/wires { LaneCount, WireSet, only }
 import /src/board { Board }
 import /src/oracle
 import /src/samples { even_board, random_board, without_noise }
-import /src/simulator { Simulator }
-import ./plain { train_as_built }
-
-const usual = Margin { taps: 6, steps: 4 }
-
-data Run { training: Training, tests_run: Size, registers: Registers }
-
-fn train_on(board: Board, margin: Margin = usual, seed: u64 = 1) -> Run {
-  var simulator = Simulator(board, seed)
-  training = with Phy = edit simulator { train_as_built(whole_bus(board.lane_count()), margin) }
-  Run { training, tests_run: simulator.tests_run, registers: simulator.registers }
-}
-
-fn Run.accepted_speed(self) -> Speed? {
-  if @training.outcome is :accepted(tuning) { tuning.settings.speed } else { none }
-}
+import ./bench { accepted_speed, train_as_built, train_on }
 
 type SmallMargin = Int where 2 <= it <= 12
 
@@ -91,20 +75,12 @@ test "the timing edges are those at the final threshold" {
   expect_exact_edges(board, tuning)
 }
 
-// An unlucky run has to correct an edge, and then starts its checks again.
-test "a full bus takes about a hundred tests" {
-  board = even_board(8, jitter_ps: 20.0, noise_mv: 40.0)
-  counts = List.filled_by(20, seed => train_on(board, usual, u64(seed)).tests_run)
-  expect counts.sum() <= 95 * counts.size
-  expect counts.all(count => count <= 115)
-}
-
 test "a dead wire stops any speed from being accepted, and the others are still trained" {
   run = train_on(Board { ..even_board(2), stuck_high: [11] })
   expect run.training.diagnosis.faults == Faults { stuck_high: only(11) }
   expect run.training.survey.wires == 0xffff & ~only(11)
   expect run.training.outcome is :incomplete(tuning)
-    and tuning.settings.speed == train_on(even_board(2)).accepted_speed()
+    and tuning.settings.speed == accepted_speed(even_board(2))
 }
 
 test "a working wire that's out of the delay lines' reach is left out, but isn't called dead" {
