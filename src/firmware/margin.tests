@@ -45,7 +45,7 @@ test "a margin that runs off the end of a register isn't met"
   ) fails :out_of_reach
 }
 
-test "a point that fails once is enough too, though it would pass a second try" {
+test "a point that fails once refuses the settings, though it would pass a second try" {
   glitch = each(1..=5)
   with Phy = BoardWithGlitch { glitch } {
     expect check_margins(Registers {}, 0xff, margin) fails :failed(_, 0b1000)

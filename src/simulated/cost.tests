@@ -37,7 +37,7 @@ test "a board with ordinary skew takes little over a hundred tests, however wide
   cost(usual, (edit rng) => skewed_board(edit rng, lanes)).expect_within(mean, most)
 }
 
-test "other margins take about as many" {
+test "training takes 100 to 200 tests with other margins than the usual ones" {
   (taps, steps, mean, most) = each(
     (0, 0, 165, 188),
     (2, 16, 114, 136),
@@ -49,7 +49,7 @@ test "other margins take about as many" {
 }
 
 // Such wires can't all be tested at the middles of their brackets at once.
-test "wires that are further apart than their delay lines reach take three times as many" {
+test "wires that are further apart than their delay lines reach take some hundreds of tests" {
   cost(usual, (edit rng) => skewed_board(edit rng, 8, spread_mm: 35.0)).expect_within(385, 698)
 }
 
@@ -78,7 +78,7 @@ test "a dead wire or strobe costs no more tests than a working one" {
 
 // The whole grid is searched for a wire that's never seen, and an eye that's cut off by the end of
 // the delay lines is searched for at each speed.
-test "an eye that's out of reach, or partly so, takes about a thousand" {
+test "an eye that's out of reach, or partly so, takes about a thousand tests" {
   (damage, mean, most) = each((Damage.long_wire, 957, 988), (Damage.long_strobe, 1292, 2092))
   cost(usual, (edit rng) => damaged_board(edit rng, damage)).expect_within(mean, most)
 }

@@ -75,7 +75,7 @@ test "a wire that has failed at the margin in training isn't accepted there" {
   _ = boot_without_failure(ordinary_board(seed), seed)
 }
 
-test "nor is one on a thousand other boards, at the first boot or at later ones" {
+test "no wire of a thousand boards is accepted where it failed, at the first boot or later ones" {
   margin = each(usual, Margin { taps: 14, steps: 2 })
   for seed in 0..1000 {
     board = ordinary_board(seed)
@@ -103,7 +103,7 @@ test "a wire that has failed while its edges were measured isn't accepted there"
   _ = boot_without_failure(Board { lanes: [lane] }, seed, Margin { taps, steps })
 }
 
-test "nor is one that has failed a margin check, however the settings have moved since" {
+test "a wire that has failed a margin check isn't accepted there, however the settings move" {
   lane = lane_layout(66.0, [63.0, 64.0, 80.0, 65.0, 67.0, 71.0, 74.0, 74.0], 153.0, 229.0)
   _ = boot_without_failure(Board { lanes: [lane] }, 20_014, Margin { taps: 2, steps: 0 })
 }

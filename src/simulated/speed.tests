@@ -26,7 +26,7 @@ test "trying every setting finds no faster speed with room to spare" {
   expect_no_faster_speed(random_board(edit rng, 2), usual, u64(seed))
 }
 
-test "nor does it for any width of bus and any margins, with noise or without" {
+test "no faster speed has room, for any width of bus and any margins, with noise or without" {
   seed = each(0..160)
   var rng = random.new(seed)
   board = random_board(edit rng, 1 + seed % 8)
@@ -35,7 +35,7 @@ test "nor does it for any width of bus and any margins, with noise or without" {
   expect_no_faster_speed(without_noise(board), margin)
 }
 
-test "nor does it when one margin is much larger than the other" {
+test "no faster speed has room when one margin is much larger than the other" {
   (taps, steps) = each((0, 12), (2, 16), (0, 22), (12, 0), (25, 1))
   for seed in 0..100 {
     var rng = random.new(seed)
@@ -44,7 +44,7 @@ test "nor does it when one margin is much larger than the other" {
   }
 }
 
-test "nor does it when the lanes are of quite different lengths" {
+test "no faster speed has room when the lanes are of quite different lengths" {
   set_time_limit(120s)
   is_usual = each(true, false)
   for seed in 0..750 {
@@ -55,7 +55,7 @@ test "nor does it when the lanes are of quite different lengths" {
   }
 }
 
-test "nor does it when jitter blurs much of each eye" {
+test "no faster speed has room when jitter blurs much of each eye" {
   for seed in 0..300 {
     var rng = random.new(seed)
     var board = skewed_board(edit rng, 4)
@@ -93,11 +93,11 @@ test "a wire whose eye is cut off is moved to where it has the voltage margin" {
   expect_speed([lane_layout(189.0, [74.0; 8])], Margin { taps: 0, steps: 22 }, :mt2400)
 }
 
-test "wires that are too far apart to be centered share the voltage margin too" {
+test "wires that are too far apart to be centered share the voltage margin" {
   expect_speed([lane_layout(44.0, halves(55.0, 94.0))], Margin { taps: 0, steps: 12 }, :mt4000)
 }
 
-test "a flat eye is also tried a step from the middle threshold" {
+test "a flat eye is tried a step from the middle threshold" {
   expect_speed([lane_layout(113.0, halves(113.0, 175.0))], usual, :mt2400)
 }
 
@@ -132,7 +132,7 @@ test "a skewed lane is tried at the thresholds that suit it" {
   expect_no_faster_speed_for(1_123_979, Margin { taps: 14, steps: 3 })
 }
 
-test "so is a lane whose eyes are cut off" {
+test "a lane whose eyes are cut off is tried at the thresholds that suit it" {
   lanes = [lane_layout(0.0, [113.0; 8]), lane_layout(300.0, [300.0; 8])]
   expect_speed(lanes, Margin { taps: 18, steps: 1 }, :mt1600)
 }
@@ -184,7 +184,7 @@ test "a lossy board gets its speed when the jitter is on the lane with less loss
   expect_speed_nine_times_in_ten(Board { lanes }, Margin { taps: 35, steps: 9 }, :mt1600, 100)
 }
 
-test "so does a skewed lane that seems to fit at a lossy one's threshold" {
+test "a skewed lane gets its speed, though it seems to fit at a lossy one's threshold" {
   lanes = [
     lane_layout(48.0, [88.0, 46.0, 41.0, 34.0, 36.0, 42.0, 44.0, 43.0], 20.0, 19.0),
     lane_layout(178.0, [185.0, 184.0, 180.0, 181.0, 186.0, 184.0, 181.0, 186.0], 18.0, 14.0),
@@ -193,7 +193,7 @@ test "so does a skewed lane that seems to fit at a lossy one's threshold" {
   expect_speed_nine_times_in_ten(Board { lanes }, Margin { taps: 11, steps: 5 }, :mt2400, 100)
 }
 
-test "so does a lane whose eyes are nearly all blur" {
+test "a lane whose eyes are nearly all blur gets its speed" {
   lanes = [lane_layout(55.0, [62.0, 65.0, 59.0, 57.0, 61.0, 57.0, 58.0, 60.0], 165.0, 112.0)]
   expect_speed_nine_times_in_ten(Board { lanes }, Margin { taps: 0, steps: 0 }, :mt2400, 100)
 }

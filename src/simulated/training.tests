@@ -53,7 +53,7 @@ test "without noise, the reported edges are the eye's own" (seed: u64) {
   expect_exact_edges(board, tuning)
 }
 
-test "they are on any board and with any margins too" (
+test "without noise, the edges are the eye's own on any board and with any margins" (
   seed: u64,
   lanes: LaneCount,
   taps: SmallMargin,
